@@ -1,0 +1,35 @@
+// Places on the pixel grid. x runs to the right and y runs down, from 0.
+import shading { Vec2, vec2 }
+
+pub type Length = Int where 1 <= it <= 65_535
+pub type Coordinate = Int where -65_535 <= it <= 65_535
+
+pub data Pixel { x: Int, y: Int }
+pub data Extent { width: Length, height: Length }
+pub data Disc { x: Coordinate, y: Coordinate, radius: Length }
+
+pub fn Pixel.point(self) -> Vec2 { vec2(F32(@x), F32(@y)) }
+
+pub fn Extent.contains(self, pixel: Pixel) -> Bool {
+  0 <= pixel.x < @width and 0 <= pixel.y < @height
+}
+
+pub fn Disc.center(self) -> Pixel { Pixel { x: @x, y: @y } }
+
+// Whether the pixel is in the square that extends `reach` to each side of the center.
+pub fn Disc.is_near(self, pixel: Pixel, reach: u32) -> Bool {
+  @x - reach <= pixel.x <= @x + reach and @y - reach <= pixel.y <= @y + reach
+}
+
+pub fn Disc.covers(self, pixel: Pixel) -> Bool {
+  if not @is_near(pixel, u32(@radius)) { return false }
+  (across, down) = (pixel.x - @x, pixel.y - @y)
+  across * across + down * down <= @radius * @radius
+}
+
+test "a disc covers the pixels within its radius" {
+  disc = Disc { x: 10, y: -2, radius: 5 }
+  expect disc.covers(Pixel { x: 13, y: 2 }) and disc.covers(Pixel { x: 5, y: -2 })
+  expect not disc.covers(Pixel { x: 14, y: 2 })
+  expect not disc.covers(Pixel { x: Int.max_value(), y: Int.min_value() })
+}

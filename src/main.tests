@@ -1,0 +1,21 @@
+// These tests run the real main on a simulated machine.
+import server/scenarios { CommandResult, run_command }
+
+// Runs a test's commands on a machine where the file "scene" has this text.
+fn with_scene(text: Str, commands: fn()) {
+  scenarios.run(main, autostart: false, files: [("scene", text)], commands)
+}
+
+test "a mistake in the scene exits with 1, and says where it is" with scenarios {
+  with_scene("nest 5 5 2\nstone 1", () => {
+    expect run_command("scene")
+      == CommandResult { exit_code: 1, stderr: "trails: scene:2: expected 'stone X Y RADIUS'\n" }
+  })
+}
+
+test "a scene that can't be read exits with 2" with scenarios {
+  with_scene("", () => {
+    expect run_command("x")
+      == CommandResult { exit_code: 2, stderr: "trails: \"x\": no such file or folder\n" }
+  })
+}

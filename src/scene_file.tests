@@ -1,0 +1,93 @@
+const smallest = "nest 5 5 2\nperiod dry 10\n"
+
+const everything = """
+  // A comment, and then a blank line.
+
+  size 200 100
+  seed 9
+  ants 50
+  nest 20 50 6  // on the left
+  patch oak 180 50 8 300
+  stone -4 40 12
+  puddle 100 50 20 from 5 to 15
+  puddle 150 10 9 from 12
+  period dry 10 gold
+  period wet 20
+  """
+
+fn mistake_in(text: Str) -> Mistake? {
+  _ = parse(text) catch mistake { return mistake }
+  none
+}
+
+test "reads every kind of line" {
+  expect parse(everything) == Scene {
+    size: Extent { width: 200, height: 100 },
+    seed: 9,
+    ants: 50,
+    nest: Disc { x: 20, y: 50, radius: 6 },
+    patches: [Patch { name: "oak", area: Disc { x: 180, y: 50, radius: 8 }, pieces: 300 }],
+    stones: [Disc { x: -4, y: 40, radius: 12 }],
+    puddles: [
+      Puddle { area: Disc { x: 100, y: 50, radius: 20 }, appears: 5, dries: 15 },
+      Puddle { area: Disc { x: 150, y: 10, radius: 9 }, appears: 12, dries: none },
+    ],
+    periods: [
+      Period { name: "dry", steps: 10, tint: colors.rgb(0xff, 0xd7, 0) },
+      Period { name: "wet", steps: 20, tint: colors.rgb(0x2e, 0xc4, 0xf0) },
+    ],
+  }
+}
+
+test "a nest and a period are enough" {
+  parsed = parse(smallest)
+  expect (parsed.size, parsed.seed, parsed.ants) == (Extent { width: 900, height: 600 }, 1, 8000)
+}
+
+test "reads a file from a Windows editor" {
+  expect parse("\u{feff}" + everything.replace("\n", "\r\n")) == parse(everything)
+}
+
+test "a mistake in a line is reported with its number" {
+  (line, message) = each(
+    ("stone 1 2", "expected 'stone X Y RADIUS'"),
+    ("puddle 1 2 3 at 4", "expected 'puddle X Y RADIUS from STEP [to STEP]'"),
+    ("stone 1 2 0", "'0' isn't a whole number from 1 to 65535"),
+    ("stone 1.5 2 3", "'1.5' isn't a whole number from -65535 to 65535"),
+    ("ants -1", "'-1' isn't a whole number from 0 to 4294967295"),
+    ("period wet 0", "'0' isn't a whole number from 1 to 4294967295"),
+    ("period wet 5 #12345600", "'#12345600' isn't a solid color, such as #ffa62b or gold"),
+    ("period w\u{1b}t 5", "a name can't have a control character"),
+    ("puddle 1 2 3 from 4 to 4", "a puddle has to dry after it appears"),
+    ("rock 1 2 3", "'rock' isn't one of size, seed, ants, nest, patch, stone, puddle, period"),
+    ("nest 1 2 3", "there's already a 'nest' line"),
+  )
+  expect mistake_in(smallest + line) == Mistake { line: 3, message }
+}
+
+test "a mistake in the whole scene has no line" {
+  (text, message) = each(
+    ("", "there's no 'nest' line"),
+    ("nest 5 5 2", "there's no 'period' line"),
+    (smallest + "size 5 9", "the nest's center is outside the picture"),
+    (smallest + "patch oak 900 5 3 1", "the center of patch 'oak' is outside the picture"),
+  )
+  expect mistake_in(text) == Mistake { line: none, message }
+}
+
+test "two patches can't share a name" {
+  expect parse(smallest + "patch oak 1 1 1 1\npatch oak 9 9 1 1") fails Mistake {
+    line: 4,
+    message: "there's already a patch named 'oak'",
+  }
+}
+
+test "a damaged scene is read or refused, and never panics" (position: u16, new_byte: u8?) {
+  var damaged = copy everything.bytes
+  index = Int(position) % damaged.size
+  if new_byte is some(byte) { damaged[index] = byte } else { damaged.truncate(index) }
+  _ = parse(damaged.utf8_lossy()) catch mistake {
+    expect not mistake.message.is_empty()
+    return
+  }
+}
