@@ -1,6 +1,7 @@
 // Reads a scene from its text, which has a line for each thing. README.md gives the format.
 import colors { Color }
 import ./geometry { Coordinate, Disc, Extent, Length }
+import ./obstacles
 import ./scene { Count, Patch, Period, Positive, Puddle, Scene }
 
 // `line` is none if the mistake is in the scene as a whole.
@@ -114,6 +115,10 @@ fn Draft.finish(self) -> Scene {
   if @periods.is_empty() { fail Mistake { message: "there's no 'period' line" } }
   if not size.contains(nest.center()) {
     fail Mistake { message: "the nest's center is outside the picture" }
+  }
+
+  if @stones.any(stone => obstacles.covers(stone, nest.center())) {
+    fail Mistake { message: "a stone covers the nest's center, where the ants come out" }
   }
 
   if @patches.first_where(patch => not size.contains(patch.area.center())) is some(patch) {

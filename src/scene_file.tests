@@ -70,6 +70,7 @@ test "a mistake in the whole scene has no line" {
     ("", "there's no 'nest' line"),
     ("nest 5 5 2", "there's no 'period' line"),
     (smallest + "size 5 9", "the nest's center is outside the picture"),
+    (smallest + "stone 6 6 3", "a stone covers the nest's center, where the ants come out"),
     (smallest + "patch oak 900 5 3 1", "the center of patch 'oak' is outside the picture"),
   )
   expect mistake_in(text) == Mistake { line: none, message }

@@ -1,0 +1,93 @@
+// Which pixels are under a stone or standing water at each step.
+import shading { Vec2, noise }
+import ./geometry { Disc, Extent, Pixel }
+import ./scene { Puddle, Scene }
+
+// A mask has a row for each y, with a flag for each x.
+pub type Mask = List<List<Bool>>
+
+// How far an outline may swell past its disc, as a share of the radius. `reach` has to allow for
+// it.
+const bulge: F32 = 0.25
+
+// No pixel of a stone or a puddle is further than this from its center, across or down.
+pub fn reach(area: Disc) -> u32 { u32(area.radius + area.radius / 4 + 1) }
+
+// How far inside the lumpy outline of a stone or a puddle a point is. It's negative outside.
+// The lumps only go outward, so stones whose discs overlap make a wall with no gap.
+pub fn depth(area: Disc, point: Vec2) -> F32 {
+  center = area.center().point()
+  offset = point - center
+  lump = noise(offset.normalize_or_zero() * 1.2 + center * 0.37)
+  F32(area.radius) * (1 + bulge * lump) - offset.length()
+}
+
+// Whether the pixel is part of the stone or the puddle that was placed on this disc.
+pub fn covers(area: Disc, pixel: Pixel) -> Bool {
+  claim if area.covers(pixel) { result }
+  claim if result { area.is_near(pixel, reach(area)) }
+
+  area.covers(pixel) or (area.is_near(pixel, reach(area)) and depth(area, pixel.point()) >= 0)
+}
+
+pub spec fn is_blocked(scene: Scene, step: Int, pixel: Pixel) -> Bool {
+  scene.stones.any(stone => covers(stone, pixel))
+    or scene.puddles.any(puddle => is_scheduled(puddle, step) and covers(puddle.area, pixel))
+}
+
+pub spec fn is_scheduled(puddle: Puddle, step: Int) -> Bool {
+  puddle.appears <= step and not (puddle.dries is some(dries) and dries <= step)
+}
+
+pub spec fn fits(mask: Mask, size: Extent) -> Bool {
+  mask.size == size.height and every row in mask { row.size == size.width }
+}
+
+fn stands(puddle: Puddle, step: Int) -> Bool {
+  claim result == is_scheduled(puddle, step)
+
+  if puddle.dries is some(dries) { puddle.appears <= step < dries } else { puddle.appears <= step }
+}
+
+// Whether a puddle appears or dries as this step begins.
+pub fn change_at(scene: Scene, step: Int) -> Bool {
+  claim if not result {
+    every pixel: Pixel {
+      is_blocked(scene, step, pixel) == is_blocked(scene, step - 1, pixel)
+    }
+  }
+
+  scene.puddles.any(puddle => puddle.appears == step or puddle.dries == step)
+}
+
+// Marks the pixels that are blocked during this step.
+pub fn mask_at(scene: Scene, step: Int) -> Mask {
+  claim fits(result, scene.size)
+  claim every y in 0..scene.size.height {
+    every x in 0..scene.size.width { result[y][x] == is_blocked(scene, step, Pixel { x, y }) }
+  }
+
+  List.filled_by(scene.size.height, y => blocked_row(scene, step, y))
+}
+
+fn blocked_row(scene: Scene, step: Int, y: Int) -> List<Bool> {
+  claim result.size == scene.size.width
+  claim every x in 0..result.size { result[x] == is_blocked(scene, step, Pixel { x, y }) }
+
+  var row = List.filled(scene.size.width, false)
+  for stone in scene.stones { mark(edit row, y, stone) }
+  for puddle in scene.puddles {
+    if stands(puddle, step) { mark(edit row, y, puddle.area) }
+  }
+
+  row
+}
+
+fn mark(edit row: [Bool], y: Int, area: Disc) {
+  claim every x in 0..row.size { row[x] == ((old row)[x] or covers(area, Pixel { x, y })) }
+
+  if not area.is_near(Pixel { x: area.x, y }, reach(area)) { return }
+  for x in max(area.x - reach(area), 0)..min(area.x + reach(area) + 1, row.size) {
+    if covers(area, Pixel { x, y }) { row[x] = true }
+  }
+}
