@@ -1,0 +1,51 @@
+import ./sketches { sketched_ground }
+
+fn total(ground: Ground) -> Int { ground.scent.sum(row => row.sum(scent => Int(scent))) }
+
+test "scent spreads evenly to the four sides, and fades to nothing" {
+  var ground = sketched_ground(["...", "...", "..."])
+  ground.lay(Pixel { x: 1, y: 1 }, 4096)
+  ground.spread_and_fade()
+  expect ground.scent == [[0, 49, 0], [49, 3868, 49], [0, 49, 0]]
+
+  for _ in 0..1000 {
+    before = total(ground)
+    ground.spread_and_fade()
+    expect total(ground) < before or before == 0
+  }
+
+  expect total(ground) == 0
+}
+
+test "scent doesn't seep through a wall that only touches at its corners" {
+  var ground = sketched_ground(["..#.", ".#..", "#..."])
+  for _ in 0..200 {
+    ground.lay(Pixel { x: 0, y: 0 }, saturated)
+    ground.spread_and_fade()
+  }
+
+  expect ground.scent.map(row => row.count(scent => scent > 0)) == [2, 1, 0]
+}
+
+test "a ground of one pixel works" {
+  var ground = sketched_ground(["."])
+  ground.lay(Pixel { x: 0, y: 0 }, 4096)
+  ground.spread_and_fade()
+  expect ground.scent == [[3868]]
+}
+
+test "water washes scent away, and it isn't there when the water dries" {
+  var ground = sketched_ground(["55"])
+  ground.set_obstacles([[true, false]])
+  ground.lay(Pixel { x: 0, y: 0 }, footprint)
+  ground.set_obstacles([[false, false]])
+  expect ground.scent == [[0, 5 * footprint]]
+}
+
+test "the way isn't clear past a corner, across a wall or off the picture" {
+  ground = sketched_ground(["..#.", "....", "...."])
+  expect ground.is_clear(Pixel { x: 3, y: 2 }, Pixel { x: 0, y: 1 })
+  expect not ground.is_clear(Pixel { x: 1, y: 0 }, Pixel { x: 2, y: 1 })
+  expect not ground.is_clear(Pixel { x: 1, y: 0 }, Pixel { x: 3, y: 0 })
+  expect not ground.is_clear(Pixel { x: 0, y: 0 }, Pixel { x: -1, y: 0 })
+}
