@@ -1,0 +1,126 @@
+// How one ant decides where to go. It only proposes a pixel, and the colony checks the way there,
+// so nothing in this file can put an ant on a stone.
+//
+// An ant has a rough sense of where its goal lies, but prefers scent and easy going to the straight
+// line. Ants with nearby goals therefore share a path for as long as it serves, and trails branch.
+import random { Rng }
+import shading { Vec2, direction, exp, noise, vec2 }
+import ./geometry { Extent, Pixel }
+import ./ground { Ground, footprint }
+
+// The feelers reach this many pixels: one straight ahead, and one half a radian to each side.
+const feeler_length: F32 = 4.5
+const feeler_angle = direction(0.5)
+
+// Amounts of scent, in footprints: how much bare ground is worth, and where more stops mattering.
+const bare_appeal: F32 = 0.3
+const overwhelming: F32 = 30
+
+// What turns an ant in one step, in radians at most.
+const sniff_turn: F32 = 1.2
+const goal_turn: F32 = 0.03
+const random_turn: F32 = 0.15
+const bump_turn: F32 = 0.6
+
+// Close to its goal an ant turns to it sharply, or it would circle a small nest forever. That turn
+// is halved at the distance whose square is `last_steps_area`.
+const last_steps_turn: F32 = 3
+const last_steps_area: F32 = 12
+
+// An ant ignores scent in a direction whose cosine with its goal's is below minus this.
+const detour_tolerance: F32 = 0.45
+
+// How easy each pixel is to walk on, by row. Uneven soil makes trails wander like veins.
+pub type Soil = List<List<F32>>
+
+pub fn uneven_soil(size: Extent, edit rng: Rng) -> Soil {
+  (across, down) = rng.float32_pair()
+  corner = vec2(across, down) * 1000
+  List.filled_by(
+    size.height,
+    y => List.filled_by(
+      size.width,
+      x => exp(2.6 * (noise(corner + Pixel { x, y }.point() / 10) - 0.5)),
+    ),
+  )
+}
+
+pub type Ant {
+  rng: Rng,
+  offset: Vec2 = Vec2.zero(),  // from the center of the pixel that it stands on
+  heading: Vec2 = vec2(1, 0),  // of length 1
+  goal: Vec2 = Vec2.zero(),
+  keenness: F32,  // how much it cares for scent, up to 1
+  side: F32,      // 1 if it turns clockwise when it bumps into something, or else -1
+}
+
+pub fn Ant.new(take rng: Rng) -> Ant {
+  (keenness, side) = rng.float32_pair()
+  Ant { rng, keenness: 0.5 + keenness / 2, side: if side < 0.5 { 1 } else { -1 } }
+}
+
+// Turns to face a new goal.
+pub fn Ant.head_for(edit self, at: Pixel, goal: Pixel) {
+  @goal = goal.point()
+  @heading = (@goal - at.point()).normalize() else @heading
+}
+
+// Sniffs, turns, and returns the pixel that a step ahead would reach, which may be the same one.
+pub fn Ant.choose_step(edit self, at: Pixel, ground: Ground, soil: Soil) -> Pixel {
+  to_goal = @goal - at.point()
+  bearing = to_goal.normalize_or_zero()
+  pull = goal_turn + last_steps_turn / (1 + to_goal.length_squared() / last_steps_area)
+  left = @sniff(at, rotate(@heading, vec2(feeler_angle.x, -feeler_angle.y)), bearing, ground, soil)
+  ahead = @sniff(at, @heading, bearing, ground, soil)
+  right = @sniff(at, rotate(@heading, feeler_angle), bearing, ground, soil)
+  (first, second) = @rng.float32_pair()
+
+  @turn(
+    sniff_turn * (right - left) / (left + ahead + right + 0.001)
+      + pull * turn_toward(@heading, bearing)
+      + random_turn * (first - second)
+  )
+  pixel_at(at, @offset + @heading)
+}
+
+// The step that the ant chose was taken.
+pub fn Ant.stepped(edit self) {
+  reached = @offset + @heading
+  @offset = reached - reached.map(each => (each + 0.5).floor())
+}
+
+// The step that the ant chose was blocked.
+pub fn Ant.bumped(edit self) { @turn(@side * bump_turn) }
+
+// How appealing the ground is at the tip of a feeler.
+fn Ant.sniff(self, at: Pixel, feeler: Vec2, bearing: Vec2, ground: Ground, soil: Soil) -> F32 {
+  tip = pixel_at(at, @offset + feeler * feeler_length)
+  usefulness = feeler.dot(bearing) + detour_tolerance
+  if usefulness <= 0 or not ground.is_clear(at, tip) { return 0 }
+
+  scent = F32(ground.scent_at(tip)) / F32(footprint)
+  sensed = scent / (1 + scent / overwhelming)
+  (bare_appeal + @keenness * sensed) * soil[tip.y][tip.x] * usefulness
+}
+
+fn Ant.turn(edit self, angle: F32) {
+  @heading = rotate(@heading, direction(angle)).normalize() else panic("a heading has length 1")
+}
+
+// From -1 to 1, and positive if `wanted` is clockwise from `heading`.
+fn turn_toward(heading: Vec2, wanted: Vec2) -> F32 {
+  sine = heading.cross(wanted)
+  if heading.dot(wanted) >= 0 { sine / 2 } else if sine >= 0 { 1 - sine / 2 } else { -1 - sine / 2 }
+}
+
+fn rotate(vector: Vec2, by: Vec2) -> Vec2 {
+  vec2(vector.x * by.x - vector.y * by.y, vector.x * by.y + vector.y * by.x)
+}
+
+fn pixel_at(from: Pixel, offset: Vec2) -> Pixel {
+  Pixel { x: from.x + nearest(offset.x), y: from.y + nearest(offset.y) }
+}
+
+fn nearest(offset: F32) -> Int {
+  (offset + 0.5).floor().to_int() else panic("an offset is small")
+}
