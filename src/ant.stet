@@ -67,6 +67,8 @@ pub fn Ant.head_for(edit self, at: Pixel, goal: Pixel) {
 
 // Sniffs, turns, and returns the pixel that a step ahead would reach, which may be the same one.
 pub fn Ant.choose_step(edit self, at: Pixel, ground: Ground, soil: Soil) -> Pixel {
+  claim -1 <= result.x - at.x <= 1 and -1 <= result.y - at.y <= 1
+
   to_goal = @goal - at.point()
   bearing = to_goal.normalize_or_zero()
   pull = goal_turn + last_steps_turn / (1 + to_goal.length_squared() / last_steps_area)
@@ -80,13 +82,14 @@ pub fn Ant.choose_step(edit self, at: Pixel, ground: Ground, soil: Soil) -> Pixe
       + pull * turn_toward(@heading, bearing)
       + random_turn * (first - second)
   )
-  pixel_at(at, @offset + @heading)
+  reached = @offset + @heading
+  Pixel { x: at.x + crossing(reached.x), y: at.y + crossing(reached.y) }
 }
 
 // The step that the ant chose was taken.
 pub fn Ant.stepped(edit self) {
   reached = @offset + @heading
-  @offset = reached - reached.map(each => (each + 0.5).floor())
+  @offset = reached.map(each => each - F32(crossing(each)))
 }
 
 // The step that the ant chose was blocked.
@@ -116,6 +119,9 @@ fn turn_toward(heading: Vec2, wanted: Vec2) -> F32 {
 fn rotate(vector: Vec2, by: Vec2) -> Vec2 {
   vec2(vector.x * by.x - vector.y * by.y, vector.x * by.y + vector.y * by.x)
 }
+
+// Which way a step that ends at this offset leaves its pixel, if it does.
+fn crossing(offset: F32) -> Int { Int(offset >= 0.5) - Int(offset < -0.5) }
 
 fn pixel_at(from: Pixel, offset: Vec2) -> Pixel {
   Pixel { x: from.x + nearest(offset.x), y: from.y + nearest(offset.y) }

@@ -1,0 +1,207 @@
+// The whole simulation, a step at a time.
+import random { Rng }
+import ./ant { Ant, Soil, uneven_soil }
+import ./errand { Errand, Situation }
+import ./geometry { Pixel }
+import ./ground { Ground, footprint, scent_beside }
+import ./harvest { Harvest }
+import ./obstacles { is_blocked }
+import ./scene { Scene }
+
+pub type Worker {
+  pub readonly at: Pixel,
+  ant: Ant,
+  errand: Errand,
+  rng: Rng,  // Each worker has its own, so the order in which they move doesn't matter.
+}
+
+pub type Colony {
+  pub readonly scene: Scene,
+  pub readonly step: Int,  // the last one that was taken, or -1
+  pub readonly ground: Ground,
+  pub readonly harvest: Harvest,
+  pub readonly workers: List<Worker>,
+  soil: Soil,
+}
+  claim @ground.size == @scene.size
+  claim @workers.size == @scene.ants and @harvest.loads.size == @scene.ants
+  claim @harvest.pieces == @scene.patches.map(patch => patch.pieces)
+  // The ground is blocked just where the scene has a stone, or a puddle that's scheduled for now.
+  claim every pixel: Pixel { @ground.is_open(pixel) == is_free(@scene, @step, pixel) }
+
+// Whether the pixel is in the picture, and has no stone or standing water during this step.
+pub spec fn is_free(scene: Scene, step: Int, pixel: Pixel) -> Bool {
+  scene.size.contains(pixel) and not is_blocked(scene, step, pixel)
+}
+
+pub spec fn is_adjacent(from: Pixel, to: Pixel) -> Bool {
+  -1 <= to.x - from.x <= 1 and -1 <= to.y - from.y <= 1
+}
+
+// The pixels that a step touches: both of its ends, and on a diagonal, both corners.
+spec fn all_touched_are_open(ground: Ground, from: Pixel, to: Pixel) -> Bool {
+  ground.is_open(from)
+    and ground.is_open(to)
+    and ground.is_open(Pixel { x: from.x, y: to.y })
+    and ground.is_open(Pixel { x: to.x, y: from.y })
+}
+
+pub spec fn is_fair_move(ground: Ground, from: Pixel, to: Pixel) -> Bool {
+  to == from or (is_adjacent(from, to) and all_touched_are_open(ground, from, to))
+}
+
+pub fn Colony.new(scene: Scene) -> Colony {
+  claim result.scene == scene and result.step == -1
+  claim every worker in result.workers { worker.at == scene.nest.center() }
+  claim every pixel: Pixel { result.ground.scent_at(pixel) == 0 }
+  claim result.harvest.at_patch == result.harvest.pieces
+
+  var rng = random.new(scene.seed)
+  Colony {
+    scene,
+    step: -1,
+    ground: Ground.new(scene.size, obstacles.mask_at(scene, -1)),
+    harvest: Harvest.new(scene.patches, scene.ants),
+    workers: List.filled_by(scene.ants, index => Worker.new(scene, index)),
+    soil: uneven_soil(scene.size, edit rng),
+  }
+}
+
+fn Worker.new(scene: Scene, index: Int) -> Worker {
+  var rng = random.stream(scene.seed, index)
+  ant = Ant.new(random.new(rng.next()))
+  errand = Errand.first(edit rng)
+  Worker { at: scene.nest.center(), ant, errand, rng }
+}
+
+pub fn Colony.advance(edit self) {
+  claim @scene == old @scene and @step == old @step + 1
+
+  // An ant stays where it is, or steps to the next pixel without touching a stone or water.
+  claim every index in 0..@workers.size {
+    is_fair_move(@ground, (old @workers)[index].at, @workers[index].at)
+  }
+
+  // Scent never jumps. It's only where an ant stands, or on or beside a pixel that had some.
+  claim every pixel: Pixel {
+    if @ground.scent_at(pixel) > 0 {
+      (old @ground).scent_at(pixel) > 0
+        or scent_beside(old @ground, pixel) > 0
+        or @workers.any(worker => worker.at == pixel)
+    }
+  }
+
+  // Nor does a leaf piece. An ant only gets one at its patch, and only parts with it in the nest.
+  claim every index in 0..@workers.size {
+    is_fair_handling(@scene, @workers[index].at, (old @harvest).loads[index], @harvest.loads[index])
+  }
+
+  @step += 1
+  if obstacles.change_at(@scene, @step) { @ground.set_obstacles(obstacles.mask_at(@scene, @step)) }
+  @ground.spread_and_fade()
+  walk(edit @workers, @scene, @step, @ground, @soil, @harvest)
+  handle_leaves(edit @harvest, @workers, @scene, @ground)
+  lay_scent(edit @ground, @workers, @harvest)
+}
+
+fn walk(
+  edit workers: [Worker],
+  scene: Scene,
+  step: Int,
+  ground: Ground,
+  soil: Soil,
+  harvest: Harvest,
+) {
+  claim every index in 0..workers.size {
+    is_fair_move(ground, (old workers)[index].at, workers[index].at)
+  }
+
+  workers.parallel_each((index, edit worker) => {
+    load = harvest.loads[index]
+    worker.think(Situation { scene, step, at: worker.at, load, pieces_left: harvest.at_patch })
+    if worker.is_active(ground) { worker.take_step(ground, soil) }
+  })
+}
+
+// An ant that's caught by rising water holds still until it dries.
+fn Worker.is_active(self, ground: Ground) -> Bool {
+  @errand is not :resting(_) and ground.is_open(@at)
+}
+
+fn Worker.think(edit self, now: Situation) {
+  claim @at == old @at
+
+  @errand = @errand.next(now, edit @rng) else return
+  @ant.head_for(@at, @errand.goal(now.scene))
+}
+
+fn Worker.take_step(edit self, ground: Ground, soil: Soil) {
+  claim is_fair_move(ground, old @at, @at)
+
+  next = @ant.choose_step(@at, ground, soil)
+  if ground.is_clear(@at, next) {
+    @at = next
+    @ant.stepped()
+  } else {
+    @ant.bumped()
+  }
+}
+
+pub spec fn is_fair_handling(scene: Scene, at: Pixel, before: Size?, after: Size?) -> Bool {
+  if after == before { return true }
+  if after is some(patch) {
+    before is none and patch < scene.patches.size and scene.patches[patch].area.covers(at)
+  } else {
+    scene.nest.covers(at)
+  }
+}
+
+fn handle_leaves(edit harvest: Harvest, workers: [Worker], scene: Scene, ground: Ground) {
+  proved require harvest.loads.size == workers.size and harvest.pieces.size == scene.patches.size
+  claim harvest.pieces == old harvest.pieces and harvest.loads.size == workers.size
+  claim every index in 0..workers.size {
+    is_fair_handling(scene, workers[index].at, (old harvest).loads[index], harvest.loads[index])
+  }
+
+  for index, worker in workers {
+    invariant harvest.pieces == old harvest.pieces and harvest.loads.size == workers.size
+    invariant harvest.loads[index..] == (old harvest).loads[index..]
+    invariant every done in 0..index {
+      is_fair_handling(scene, workers[done].at, (old harvest).loads[done], harvest.loads[done])
+    }
+
+    if not worker.is_active(ground) { continue }
+    if harvest.loads[index] is not none {
+      if scene.nest.covers(worker.at) { harvest.deliver(index) }
+    } else if stocked_patch_at(worker.at, scene, harvest) is some(patch) {
+      harvest.cut(index, patch)
+    }
+  }
+}
+
+fn stocked_patch_at(at: Pixel, scene: Scene, harvest: Harvest) -> Size? {
+  claim if result is some(patch) {
+    patch < scene.patches.size and scene.patches[patch].area.covers(at)
+  }
+
+  for index, patch in scene.patches {
+    if patch.area.covers(at) and harvest.at_patch[index] > 0 { return index }
+  }
+
+  none
+}
+
+// An ant with a leaf lays twice as much, so the trails that lead to leaves grow the strongest.
+fn lay_scent(edit ground: Ground, workers: [Worker], harvest: Harvest) {
+  claim ground.size == old ground.size and ground.blocked == old ground.blocked
+  claim every pixel: Pixel {
+    ground.scent_at(pixel) == (old ground).scent_at(pixel)
+      or workers.any(worker => worker.at == pixel)
+  }
+
+  for index, worker in workers {
+    if worker.is_active(ground) {
+      ground.lay(worker.at, if harvest.loads[index] is none { footprint } else { 2 * footprint })
+    }
+  }
+}

@@ -1,0 +1,64 @@
+import ./scene_file
+
+fn colony_in(lines: Str) -> Colony { Colony.new(scene_file.parse("period all 1\n{lines}")) }
+
+fn Colony.run(edit self, steps: Int) {
+  for _ in 0..steps { @advance() }
+}
+
+fn Colony.has_scent_right_of(self, x: Size) -> Bool {
+  @ground.scent.any(row => row[x..].any(scent => scent > 0))
+}
+
+const strip = "size 60 20\nants 60\nnest 8 10 3\npatch oak 50 10 4 30\n"
+
+test "the ants find a patch and bring all of it home" {
+  var colony = colony_in(strip)
+  colony.run(900)
+  expect (colony.harvest.at_patch, colony.harvest.in_nest) == ([0], [30])
+}
+
+test "nothing gets past a wall of stones" {
+  var colony = colony_in(strip + "stone 30 2 3\nstone 30 7 3\nstone 30 12 3\nstone 30 17 3")
+  for _ in 0..700 {
+    colony.advance()
+    expect colony.workers.all(worker => worker.at.x < 30) and not colony.has_scent_right_of(30)
+  }
+
+  expect colony.harvest.at_patch == [30]
+}
+
+test "ants cross where a puddle was only once it has dried" {
+  var colony = colony_in(strip + "puddle 30 10 11 from 0 to 500")
+  colony.run(500)
+  expect not colony.has_scent_right_of(30)
+  colony.run(500)
+  expect colony.harvest.in_nest == [30]
+}
+
+test "ants that the water catches hold still, keep their pieces, and bring them home later" {
+  var colony = colony_in(strip + "puddle 30 10 60 from 250 to 300")
+  colony.run(250)
+  places = colony.workers.map(worker => worker.at)
+  before = colony.harvest.tally(0)
+  expect before.carried > 0
+
+  colony.run(50)
+  expect colony.workers.map(worker => worker.at) == places and colony.harvest.tally(0) == before
+  expect not colony.has_scent_right_of(0)
+
+  colony.run(600)
+  expect colony.harvest.in_nest == [30]
+}
+
+test "a colony copes with no ants, no room, and a patch on top of the nest" {
+  var colony = colony_in(
+    each(
+      "size 9 9\nants 0\nnest 4 4 1",
+      "size 1 1\nants 5\nnest 0 0 1\npatch oak 0 0 1 3",
+      "size 1 9\nants 5\nnest 0 4 65535\npatch oak 0 4 65535 4294967295\npatch ash 0 0 1 0",
+    )
+  )
+  colony.run(600)
+  expect colony.workers.all(worker => colony.ground.is_open(worker.at))
+}
