@@ -19,3 +19,19 @@ test "a scene that can't be read exits with 2" with scenarios {
       == CommandResult { exit_code: 2, stderr: "trails: \"x\": no such file or folder\n" }
   })
 }
+
+const quiet_scene = "size 8 6\nants 0\nnest 1 1 1\npatch oak 6 4 1 7\nperiod dry 3\nperiod wet 2"
+
+test "prints a report on each period" with scenarios {
+  with_scene(quiet_scene, () => {
+    expect run_command("scene") == CommandResult {
+      stdout: """
+        Period 1, dry (steps 0 to 2, #ffa62b)
+          oak: not linked. Pieces: 7 at the patch, 0 carried, 0 in the nest.
+        Period 2, wet (steps 3 to 4, #2ec4f0)
+          oak: not linked. Pieces: 7 at the patch, 0 carried, 0 in the nest.
+
+        """,
+    }
+  })
+}

@@ -5,6 +5,9 @@ import ./geometry { Disc, Extent }
 pub type Count = Int where 0 <= it <= 4_294_967_295
 pub type Positive = Int where 1 <= it <= 4_294_967_295
 
+// An amount of scent, in footprints. A pixel can't soak up much more than this.
+pub type Strength = Int where 1 <= it <= 500
+
 pub data Patch { name: Text, area: Disc, pieces: Count }
 
 // Steps count from 0. A puddle with no `dries` stays to the end.
@@ -16,6 +19,7 @@ pub data Scene {
   size: Extent,
   seed: Count,
   ants: Count,
+  strong: Strength,  // the least that counts as strongly scented
   nest: Disc,
   patches: List<Patch>,
   stones: List<Disc>,

@@ -2,7 +2,7 @@
 import colors { Color }
 import ./geometry { Coordinate, Disc, Extent, Length }
 import ./obstacles
-import ./scene { Count, Patch, Period, Positive, Puddle, Scene }
+import ./scene { Count, Patch, Period, Positive, Puddle, Scene, Strength }
 
 // `line` is none if the mistake is in the scene as a whole.
 pub data Mistake { line: Int? = none, message: Text }
@@ -10,6 +10,7 @@ pub data Mistake { line: Int? = none, message: Text }
 const default_size = Extent { width: 900, height: 600 }
 const default_seed = 1
 const default_ants = 8000
+const default_strong = 5
 
 // Periods that name no color take these in turn. Each differs strongly from the one before it.
 const palette: List<Color> = [
@@ -25,6 +26,7 @@ table Keyword | operands: Str {
   size        | "WIDTH HEIGHT"
   seed        | "NUMBER"
   ants        | "COUNT"
+  strong      | "FOOTPRINTS"
   nest        | "X Y RADIUS"
   patch       | "NAME X Y RADIUS PIECES"
   stone       | "X Y RADIUS"
@@ -37,6 +39,7 @@ type Draft {
   size: Extent? = none,
   seed: Count? = none,
   ants: Count? = none,
+  strong: Strength? = none,
   nest: Disc? = none,
   patches: List<Patch> = [],
   stones: List<Disc> = [],
@@ -67,6 +70,7 @@ fn Draft.add(edit self, first: Str, operands: [Str]) {
       set_once(edit @size, keyword, Extent { width: length(width), height: length(height) })
     (:seed, [seed]) => set_once(edit @seed, keyword, count(seed))
     (:ants, [ants]) => set_once(edit @ants, keyword, count(ants))
+    (:strong, [footprints]) => set_once(edit @strong, keyword, strength(footprints))
     (:nest, [x, y, radius]) => set_once(edit @nest, keyword, disc(x, y, radius))
     (:patch, [name, x, y, radius, pieces]) => @add_patch(name, disc(x, y, radius), count(pieces))
     (:stone, [x, y, radius]) => @stones.push(disc(x, y, radius))
@@ -129,6 +133,7 @@ fn Draft.finish(self) -> Scene {
     size,
     seed: @seed else default_seed,
     ants: @ants else default_ants,
+    strong: @strong else default_strong,
     nest,
     patches: @patches,
     stones: @stones,
@@ -143,6 +148,7 @@ fn disc(x: Str, y: Str, radius: Str) -> Disc {
 
 fn coordinate(word: Str) -> Coordinate { number(word, -65_535, 65_535) }
 fn length(word: Str) -> Length { number(word, 1, 65_535) }
+fn strength(word: Str) -> Strength { number(word, 1, 500) }
 fn count(word: Str) -> Count { number(word, 0, 4_294_967_295) }
 fn positive(word: Str) -> Positive { number(word, 1, 4_294_967_295) }
 

@@ -6,6 +6,7 @@ const everything = """
   size 200 100
   seed 9
   ants 50
+  strong 3
   nest 20 50 6  // on the left
   patch oak 180 50 8 300
   stone -4 40 12
@@ -25,6 +26,7 @@ test "reads every kind of line" {
     size: Extent { width: 200, height: 100 },
     seed: 9,
     ants: 50,
+    strong: 3,
     nest: Disc { x: 20, y: 50, radius: 6 },
     patches: [Patch { name: "oak", area: Disc { x: 180, y: 50, radius: 8 }, pieces: 300 }],
     stones: [Disc { x: -4, y: 40, radius: 12 }],
@@ -59,7 +61,10 @@ test "a mistake in a line is reported with its number" {
     ("period wet 5 #12345600", "'#12345600' isn't a solid color, such as #ffa62b or gold"),
     ("period w\u{1b}t 5", "a name can't have a control character"),
     ("puddle 1 2 3 from 4 to 4", "a puddle has to dry after it appears"),
-    ("rock 1 2 3", "'rock' isn't one of size, seed, ants, nest, patch, stone, puddle, period"),
+    (
+      "rock 1 2 3",
+      "'rock' isn't one of size, seed, ants, strong, nest, patch, stone, puddle, period",
+    ),
     ("nest 1 2 3", "there's already a 'nest' line"),
   )
   expect mistake_in(smallest + line) == Mistake { line: 3, message }

@@ -1,0 +1,72 @@
+// What's printed at the end of each period.
+import ./colony { Colony }
+import ./ground { footprint }
+import ./harvest { Tally }
+import ./links { is_chain }
+import ./geometry { Pixel }
+import ./scene { Period }
+
+// `chain` is the number of pixels in a shortest chain to the nest, or none if the patch isn't
+// linked.
+pub data Finding { chain: Size?, pieces: Tally }
+
+// Whether these pixels link the patch to the nest as the colony stands now.
+pub spec fn links_patch(chain: [Pixel], colony: Colony, patch: Size) -> Bool {
+  scene = colony.scene
+  patch < scene.patches.size
+    and is_chain(
+      chain,
+      colony.ground,
+      scene.strong * footprint,
+      scene.patches[patch].area,
+      scene.nest,
+    )
+}
+
+// Returns a finding for each patch, in the scene's order.
+pub fn survey(colony: Colony) -> List<Finding> {
+  claim result.size == colony.scene.patches.size
+  claim every patch, finding in result {
+    (finding.chain is not none) == any chain: List<Pixel> { links_patch(chain, colony, patch) }
+  }
+
+  claim every patch, finding in result {
+    finding.pieces.at_patch + finding.pieces.carried + finding.pieces.in_nest
+      == colony.scene.patches[patch].pieces
+  }
+
+  scene = colony.scene
+  areas = scene.patches.map(patch => patch.area)
+  chains = links.find_chains(colony.ground, scene.strong * footprint, scene.nest, areas)
+  List.filled_by(areas.size, patch => Finding {
+    chain: chains[patch].map(chain => chain.size),
+    pieces: colony.harvest.tally(patch),
+  })
+}
+
+// The report on a period that has just ended. Its `number` counts from 1.
+pub fn describe(colony: Colony, number: Int, period: Period) -> Text {
+  first_step = colony.step + 1 - period.steps
+  var text = "Period {number}, {period.name} (steps {first_step} to {colony.step}, {period.tint})\n"
+  for patch, finding in survey(colony) {
+    text.add("  {colony.scene.patches[patch].name}: {describe_finding(finding)}\n")
+  }
+
+  stranded = colony.workers.count(worker => not colony.ground.is_open(worker.at))
+  if stranded > 0 {
+    text.add("  Waiting for the water to dry: {stranded.with_noun("ant", "ants")}.\n")
+  }
+
+  text
+}
+
+fn describe_finding(finding: Finding) -> Text {
+  Tally { at_patch, carried, in_nest } = finding.pieces
+  link = if finding.chain is some(size) {
+    "linked by a chain of {size.with_noun("pixel", "pixels")}"
+  } else {
+    "not linked"
+  }
+
+  "{link}. Pieces: {at_patch} at the patch, {carried} carried, {in_nest} in the nest."
+}
