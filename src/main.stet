@@ -1,23 +1,47 @@
-// trails SCENE
+// trails SCENE FOLDER
 import cli
 import io
 import system
 import ./colony { Colony }
+import ./exposure { Exposure, Film }
+import ./picture
 import ./report
-import ./scene { Scene }
+import ./scene { Period, Scene }
 import ./scene_file
 
-// Develops pictures of the trails that leafcutter ants lay in a scene.
-data Options { scene: cli.File }
+// Develops pictures of the trails that leafcutter ants lay in SCENE, saves them in FOLDER, and
+// reports which leaf patches are linked to the nest.
+data Options { scene: cli.File, folder: cli.File }
 
-Options is cli.Cli { scene as "SCENE" }
+Options is cli.Cli { scene as "SCENE", folder as "FOLDER" }
 
-fn run(scene: Scene) {
-  var colony = Colony.new(scene)
+// Scent takes about 90 steps to fade by half, so an exposure needn't look at every step.
+const steps_per_glimpse = 8
+
+fn run_period(edit colony: Colony, period: Period) -> Exposure {
+  var exposure = Exposure.new(colony.scene.size)
+  for steps_left in reverse 0..period.steps {
+    colony.advance()
+    if steps_left % steps_per_glimpse == 0 { exposure.glimpse(colony.ground) }
+  }
+
+  exposure
+}
+
+fn run(scene: Scene, folder: Path) {
+  io.make_folders(folder)
+  var colony = Colony.new(scene), all_periods = Film.new(scene.size)
   for index, period in scene.periods {
-    for _ in 0..period.steps { colony.advance() }
+    exposure = run_period(edit colony, period)
+    all_periods.add(exposure, period.tint)
+
+    var film = Film.new(scene.size)
+    film.add(exposure, period.tint)
+    io.save("{folder}/period-{index + 1}.ppm", picture.ppm(scene, film))
     io.write_stdout(report.describe(colony, index + 1, period))
   }
+
+  io.save("{folder}/all.ppm", picture.ppm(scene, all_periods))
 }
 
 fn report_error(exit_code: u8, message: Str) -> u8 {
@@ -32,6 +56,6 @@ fn main() -> u8 {
     return report_error(1, "{options.scene.text()}{place}: {mistake.message}")
   }
 
-  run(scene) catch e { return report_error(3, "{e}") }
+  run(scene, options.folder.path()) catch e { return report_error(3, "{e}") }
   0
 }

@@ -1,5 +1,5 @@
 // These tests run the real main on a simulated machine.
-import server/scenarios { CommandResult, run_command }
+import server/scenarios { CommandResult, read_file_bytes, run_command }
 
 // Runs a test's commands on a machine where the file "scene" has this text.
 fn with_scene(text: Str, commands: fn()) {
@@ -8,14 +8,14 @@ fn with_scene(text: Str, commands: fn()) {
 
 test "a mistake in the scene exits with 1, and says where it is" with scenarios {
   with_scene("nest 5 5 2\nstone 1", () => {
-    expect run_command("scene")
+    expect run_command("scene out")
       == CommandResult { exit_code: 1, stderr: "trails: scene:2: expected 'stone X Y RADIUS'\n" }
   })
 }
 
 test "a scene that can't be read exits with 2" with scenarios {
   with_scene("", () => {
-    expect run_command("x")
+    expect run_command("x out")
       == CommandResult { exit_code: 2, stderr: "trails: \"x\": no such file or folder\n" }
   })
 }
@@ -24,7 +24,7 @@ const quiet_scene = "size 8 6\nants 0\nnest 1 1 1\npatch oak 6 4 1 7\nperiod dry
 
 test "prints a report on each period" with scenarios {
   with_scene(quiet_scene, () => {
-    expect run_command("scene") == CommandResult {
+    expect run_command("scene out") == CommandResult {
       stdout: """
         Period 1, dry (steps 0 to 2, #ffa62b)
           oak: not linked. Pieces: 7 at the patch, 0 carried, 0 in the nest.
@@ -33,5 +33,22 @@ test "prints a report on each period" with scenarios {
 
         """,
     }
+  })
+}
+
+test "saves a picture of each period, and one of them all" with scenarios {
+  with_scene(quiet_scene, () => {
+    expect run_command("scene book/page").exit_code == 0
+    for name in ["period-1", "period-2", "all"] {
+      file = read_file_bytes("book/page/{name}.ppm") else panic("{name} wasn't saved")
+      expect file.strip_prefix("P6\n8 6\n255\n")?.size == 3 * 8 * 6
+    }
+  })
+}
+
+test "a folder that can't be made exits with 3, before any work is done" with scenarios {
+  with_scene(quiet_scene, () => {
+    outcome = run_command("scene scene/out")
+    expect (outcome.exit_code, outcome.stdout) == (3, "")
   })
 }

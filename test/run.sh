@@ -19,9 +19,9 @@ expect_text() {
 }
 
 printf 'nest 5 5 2\nperiod dry 10\n' > scene
-expect_exit 0 "$PROGRAM" scene
+expect_exit 0 "$PROGRAM" scene pictures
 
-expect_exit 2 "$PROGRAM" missing
+expect_exit 2 "$PROGRAM" missing pictures
 expect_text err 'no such file or folder'
 
 expect_exit 0 "$PROGRAM" --help

@@ -1,0 +1,29 @@
+import ./sketches { sketched_ground }
+
+const red = colors.rgb(255, 0, 0)
+const blue = colors.rgb(0, 0, 255)
+
+// An exposure that glimpsed each of these one-row grounds in turn.
+fn exposure_of(moments: [Str]) -> Exposure {
+  var exposure = Exposure.new(Extent { width: moments[0].size, height: 1 })
+  for row in moments { exposure.glimpse(sketched_ground([row])) }
+  exposure
+}
+
+test "an exposure shows the mean scent, however long it is" {
+  long = exposure_of(["804", "004", "804", "004"])
+  at = [0, 1, 2].map(x => long.brightness(Pixel { x, y: 0 }))
+  expect at[0] == at[2] and at[1] == 0
+  expect at[0] == exposure_of(["4"]).brightness(Pixel { x: 0, y: 0 })
+}
+
+test "old and new routes keep their own periods' tints, and a shared one blends them" {
+  var film = Film.new(Extent { width: 4, height: 1 })
+  film.add(exposure_of(["9090"]), red)
+  film.add(exposure_of(["0990"]), blue)
+  lights = [0, 1, 2, 3].map(x => film.glow(Pixel { x, y: 0 }).light)
+  expect lights[0].r > 0 and lights[0].g == 0 and lights[0].b == 0
+  expect lights[1].b > 0 and lights[1].g == 0 and lights[1].r == 0
+  expect lights[2].r > 0 and lights[2].r == lights[2].b
+  expect lights[3] == black
+}
