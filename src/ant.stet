@@ -30,6 +30,13 @@ const last_steps_area: F32 = 12
 // An ant ignores scent in a direction whose cosine with its goal's is below minus this.
 const detour_tolerance: F32 = 0.45
 
+// An ant is in a dead end if it bumps into something after this many steps with no progress. It
+// then follows the obstacle's edge until it's closer to its goal, or can't find the edge any more.
+const stall_steps = 12
+const progress: F32 = 2  // in pixels
+const edge_turn: F32 = 0.2
+const edge_search_steps = 40
+
 // How easy each pixel is to walk on, by row. Uneven soil makes trails wander like veins.
 pub type Soil = List<List<F32>>
 
@@ -50,9 +57,13 @@ pub type Ant {
   offset: Vec2 = Vec2.zero(),  // from the center of the pixel that it stands on
   heading: Vec2 = vec2(1, 0),  // of length 1
   goal: Vec2 = Vec2.zero(),
-  keenness: F32,  // how much it cares for scent, up to 1
-  side: F32,      // 1 if it turns clockwise when it bumps into something, or else -1
+  keenness: F32,     // how much it cares for scent, up to 1
+  side: F32,         // 1 if it turns clockwise when it bumps into something, or else -1
+  closest: F32 = 0,  // its distance from the goal when it last made progress
+  way: Way = :free(0),
 }
+
+type Way = free(steps_since_progress: Int) | along_edge(steps_since_bump: Int)
 
 pub fn Ant.new(take rng: Rng) -> Ant {
   (keenness, side) = rng.float32_pair()
@@ -63,12 +74,40 @@ pub fn Ant.new(take rng: Rng) -> Ant {
 pub fn Ant.head_for(edit self, at: Pixel, goal: Pixel) {
   @goal = goal.point()
   @heading = (@goal - at.point()).normalize() else @heading
+  @start_afresh(at)
 }
+
+fn Ant.start_afresh(edit self, at: Pixel) {
+  @closest = @distance_to_goal(at)
+  @way = :free(0)
+}
+
+fn Ant.distance_to_goal(self, at: Pixel) -> F32 { (@goal - at.point()).length() }
 
 // Sniffs, turns, and returns the pixel that a step ahead would reach, which may be the same one.
 pub fn Ant.choose_step(edit self, at: Pixel, ground: Ground, soil: Soil) -> Pixel {
   claim -1 <= result.x - at.x <= 1 and -1 <= result.y - at.y <= 1
 
+  if @distance_to_goal(at) <= @closest - progress or @way == :along_edge(edge_search_steps) {
+    @start_afresh(at)
+  }
+
+  match @way {
+    :free(steps) => {
+      @way = :free(steps + 1)
+      @follow_scent(at, ground, soil)
+    }
+    :along_edge(steps) => {
+      @way = :along_edge(steps + 1)
+      if steps > 0 { @turn(-@side * edge_turn) }
+    }
+  }
+
+  reached = @offset + @heading
+  Pixel { x: at.x + crossing(reached.x), y: at.y + crossing(reached.y) }
+}
+
+fn Ant.follow_scent(edit self, at: Pixel, ground: Ground, soil: Soil) {
   to_goal = @goal - at.point()
   bearing = to_goal.normalize_or_zero()
   pull = goal_turn + last_steps_turn / (1 + to_goal.length_squared() / last_steps_area)
@@ -82,8 +121,6 @@ pub fn Ant.choose_step(edit self, at: Pixel, ground: Ground, soil: Soil) -> Pixe
       + pull * turn_toward(@heading, bearing)
       + random_turn * (first - second)
   )
-  reached = @offset + @heading
-  Pixel { x: at.x + crossing(reached.x), y: at.y + crossing(reached.y) }
 }
 
 // The step that the ant chose was taken.
@@ -92,8 +129,23 @@ pub fn Ant.stepped(edit self) {
   @offset = reached.map(each => each - F32(crossing(each)))
 }
 
-// The step that the ant chose was blocked.
-pub fn Ant.bumped(edit self) { @turn(@side * bump_turn) }
+// The step that the ant chose was blocked, by an obstacle or by the picture's border.
+pub fn Ant.bumped(edit self, at: Pixel, is_border: Bool) {
+  match @way {
+    :free(steps) => if steps > stall_steps and not is_border {
+      @closest = @distance_to_goal(at)
+      @way = :along_edge(0)
+    }
+    // There's no way around on this side, so it will try the other.
+    :along_edge(_) if is_border => {
+      @side = -@side
+      @start_afresh(at)
+    }
+    :along_edge(_) => @way = :along_edge(0)
+  }
+
+  @turn(@side * bump_turn)
+}
 
 // How appealing the ground is at the tip of a feeler.
 fn Ant.sniff(self, at: Pixel, feeler: Vec2, bearing: Vec2, ground: Ground, soil: Soil) -> F32 {

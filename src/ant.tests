@@ -37,7 +37,7 @@ test "an ant finds its way across bare, uneven soil, a pixel at a time" (seed: u
       ant.stepped()
       at = next
     } else {
-      ant.bumped()
+      ant.bumped(at, is_border: true)
     }
 
     if at == goal { break }

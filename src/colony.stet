@@ -143,7 +143,7 @@ fn Worker.take_step(edit self, ground: Ground, soil: Soil) {
     @at = next
     @ant.stepped()
   } else {
-    @ant.bumped()
+    @ant.bumped(@at, is_border: not ground.size.contains(next))
   }
 }
 

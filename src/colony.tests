@@ -62,3 +62,21 @@ test "a colony copes with no ants, no room, and a patch on top of the nest" {
   colony.run(600)
   expect colony.workers.all(worker => colony.ground.is_open(worker.at))
 }
+
+// A cup of stones that opens toward the nest, and whose top arm runs off the picture.
+const cup = """
+  stone 30 14 6
+  stone 40 16 6
+  stone 50 20 6
+  stone 54 30 6
+  stone 50 40 6
+  stone 40 44 6
+  stone 30 46 6
+  stone 30 4 6
+  """
+
+test "ants work their way out of a dead end and around it" {
+  var colony = colony_in("size 90 66\nants 40\nnest 10 30 3\npatch oak 78 30 4 20\n" + cup)
+  colony.run(3000)
+  expect colony.harvest.in_nest == [20]
+}
