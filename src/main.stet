@@ -37,11 +37,11 @@ fn run(scene: Scene, folder: Path) {
 
     var film = Film.new(scene.size)
     film.add(exposure, period.tint)
-    io.save("{folder}/period-{index + 1}.ppm", picture.ppm(scene, film))
+    io.save("{folder}/period-{index + 1}.ppm", picture.ppm(colony, period.steps, film))
     io.write_stdout(report.describe(colony, index + 1, period))
   }
 
-  io.save("{folder}/all.ppm", picture.ppm(scene, all_periods))
+  io.save("{folder}/all.ppm", picture.ppm(colony, colony.step + 1, all_periods))
 }
 
 fn report_error(exit_code: u8, message: Str) -> u8 {

@@ -1,5 +1,5 @@
 // Which pixels are under a stone or standing water at each step.
-import shading { Vec2, noise }
+import shading { Vec2, noise, smoothstep }
 import ./geometry { Disc, Extent, Pixel }
 import ./scene { Puddle, Scene }
 
@@ -18,7 +18,7 @@ pub fn reach(area: Disc) -> u32 { u32(area.radius + area.radius / 4 + 1) }
 pub fn depth(area: Disc, point: Vec2) -> F32 {
   center = area.center().point()
   offset = point - center
-  lump = noise(offset.normalize_or_zero() * 1.2 + center * 0.37)
+  lump = smoothstep(0.15, 0.85, noise(offset.normalize_or_zero() * 1.3 + center * 0.37))
   F32(area.radius) * (1 + bulge * lump) - offset.length()
 }
 

@@ -1,24 +1,92 @@
-// Paints a film of trails as a PPM file.
+// Paints a film of trails and the scenery around it as a PPM file.
 import arrays
-import shading { Rgb, srgb }
+import shading { Rgb }
+import ./colony { Colony }
 import ./exposure { Film }
-import ./geometry { Pixel }
-import ./scene { Scene }
+import ./geometry { Disc, Pixel }
+import ./scene { Puddle }
+import ./scenery { Spot }
 
-const soil = srgb(0x1c130e)
+// Something to paint, with how much of it there is, from 0 to 1.
+data Prop { area: Disc, amount: F32 = 1 }
 
-pub fn ppm(scene: Scene, film: Film) -> List<u8> {
-  (width, height) = (scene.size.width, scene.size.height)
+type Props { puddles: List<Prop>, nests: List<Prop>, patches: List<Prop>, stones: List<Prop> }
+
+// The picture of the colony's last `steps` steps, whose trails are on the film.
+pub fn ppm(colony: Colony, steps: Int, film: Film) -> List<u8> {
+  (width, height) = (colony.scene.size.width, colony.scene.size.height)
+  props = Props.of(colony, steps)
   var pixels = List.filled(3 * width * height, u8(0))
   pixels.parallel_chunks(3 * width, (start, edit row) => {
     y = start / (3 * width)
+    in_row = props.near_row(F32(y))
     for x in 0..width {
-      glow = film.glow(Pixel { x, y })
-      row[3 * x..3 * x + 3].copy_from(bytes_of(soil * (1 - glow.cover) + glow.light))
+      row[3 * x..3 * x + 3].copy_from(bytes_of(paint(Pixel { x, y }, in_row, film)))
     }
   })
 
   concat(["P6\n{width} {height}\n255\n", pixels])
+}
+
+fn Props.of(colony: Colony, steps: Int) -> Props {
+  scene = colony.scene
+  end = colony.step + 1
+  Props {
+    puddles: scene.puddles.map(puddle => Prop {
+      area: puddle.area,
+      amount: share_standing(puddle, end - steps, end).sqrt(),
+    }),
+    nests: [Prop { area: scene.nest }],
+    patches: List.filled_by(scene.patches.size, index => {
+      patch = scene.patches[index]
+      left = colony.harvest.at_patch[index]
+      Prop { area: patch.area, amount: if left == 0 { 0 } else { F32(left) / F32(patch.pieces) } }
+    }),
+    stones: scene.stones.map(area => Prop { area }),
+  }
+}
+
+// The share of the steps `start..end` for which the puddle stood.
+fn share_standing(puddle: Puddle, start: Int, end: Int) -> F32 {
+  overlap = min(puddle.dries else end, end) - max(puddle.appears, start)
+  F32(max(overlap, 0)) / F32(end - start)
+}
+
+fn Props.near_row(self, y: F32) -> Props {
+  Props {
+    puddles: @puddles.filter(prop => prop.is_near_row(y)),
+    nests: @nests.filter(prop => prop.is_near_row(y)),
+    patches: @patches.filter(prop => prop.is_near_row(y)),
+    stones: @stones.filter(prop => prop.is_near_row(y)),
+  }
+}
+
+fn Prop.is_near_row(self, y: F32) -> Bool { (y - F32(@area.y)).abs() <= scenery.extent(@area) }
+
+fn each_near(props: [Prop], spot: Spot, visit: fn(Prop)) {
+  for prop in props {
+    if (spot.point.x - F32(prop.area.x)).abs() <= scenery.extent(prop.area) { visit(prop) }
+  }
+}
+
+// The water goes under the trails, so that a route from before it rose still shows.
+fn paint(pixel: Pixel, props: Props, film: Film) -> Rgb {
+  spot = Spot { point: pixel.point(), width: 1 }
+  var color = scenery.soil(spot)
+  each_near(props.puddles, spot, prop => {
+    color = scenery.water(color, spot, prop.area, prop.amount)
+  })
+
+  glow = film.glow(pixel)
+  color = color * (1 - glow.cover) + glow.light
+
+  each_near(props.nests, spot, prop => { color = scenery.nest(color, spot, prop.area) })
+  each_near(props.patches, spot, prop => {
+    color = scenery.leaves(color, spot, prop.area, prop.amount)
+  })
+
+  each_near(props.stones, spot, prop => { color = scenery.stone(color, spot, prop.area) })
+  color
 }
 
 fn bytes_of(color: Rgb) -> [u8; 3] {

@@ -1,0 +1,90 @@
+// How the soil, water, nest, leaves and stones look. Each function paints over the color that's
+// under it at one spot.
+import math { tau }
+import shading { Rgb, Vec2, direction, fract, noise, saturate, smoothstep, srgb, vec2, vec3 }
+import ./geometry { Disc }
+import ./obstacles
+
+// A place on the grid, and the width there of one pixel of the picture, over which edges are
+// blended.
+pub data Spot { point: Vec2, width: F32 }
+
+const toward_sun = vec3(-0.45, -0.55, 0.7)
+
+// Nothing that's painted for a disc is further than this from its center.
+pub fn extent(area: Disc) -> F32 { F32(area.radius) * 1.7 + 2 }
+
+// How much of the spot is covered by a shape that it's `depth` inside of.
+fn Spot.cover(self, depth: F32) -> F32 { saturate(depth / @width + 0.5) }
+
+fn Spot.offset_from(self, area: Disc) -> Vec2 { @point - area.center().point() }
+
+pub fn soil(spot: Spot) -> Rgb {
+  mottle = 0.5 * noise(spot.point / 70) + 0.3 * noise(spot.point / 13) + 0.2 * noise(spot.point / 2)
+  srgb(0x130c09).mix(srgb(0x281b12), mottle)
+}
+
+// `presence` is from 0 to 1. In a long exposure, water that stood for part of the time is fainter.
+pub fn water(under: Rgb, spot: Spot, area: Disc, presence: F32) -> Rgb {
+  depth = obstacles.depth(area, spot.point)
+  deepness = smoothstep(0, F32(area.radius) * 0.6, depth)
+  ripple = smoothstep(0.7, 1, (depth * 0.45 + 5 * noise(spot.point / 28)).sin()) * (1 - deepness)
+  color = srgb(0x27586b).mix(srgb(0x12304a), deepness).mix(srgb(0x4c8ba0), 0.3 * ripple)
+  under.mix(color, presence * spot.cover(depth))
+}
+
+// A crumbly mound with a hole in the middle.
+pub fn nest(under: Rgb, spot: Spot, area: Disc) -> Rgb {
+  (offset, radius) = (spot.offset_from(area), F32(area.radius))
+  crumbs = noise(spot.point / 1.6)
+  out = offset.length() / radius
+  outer_slope = smoothstep(0.4, 0.7, out) * 2 - 1
+  light = 0.75 + 0.5 * outer_slope * offset.normalize_or_zero().dot(toward_sun.xy())
+  earth = srgb(0x9a5f36).mix(srgb(0xd39a5f), crumbs) * light
+  color = srgb(0x080403).mix(earth, smoothstep(0.27, 0.45, out))
+  under.mix(color, spot.cover(radius * (1 + 0.15 * crumbs - out)))
+}
+
+// Two rosettes of leaves. `left` is the share of the pieces that remain, from 0 to 1, and the
+// leaves are cut back from their tips to match, down to their ribs.
+pub fn leaves(under: Rgb, spot: Spot, area: Disc, left: F32) -> Rgb {
+  offset = spot.offset_from(area)
+  twist = fract(F32(area.x) * 0.137 + F32(area.y) * 0.291)
+  var color = under
+  for index in 0..14 {
+    is_lower = index < 7
+    variation = shading.random(index + 14 * (area.x + area.y))
+    turns = (F32(index) + twist + 0.3 * variation + if is_lower { 0.5 } else { 0 }) / 7
+    along = direction(tau * turns)
+    length = F32(area.radius) * (0.2 * variation + if is_lower { 1.1 } else { 0.85 })
+    green = if is_lower { srgb(0x2c7a35) } else { srgb(0x62b33e) }
+    place = vec2(offset.dot(along), offset.cross(along)) / length
+    color = leaf(color, Spot { point: place, width: spot.width / length }, green, left)
+  }
+
+  color
+}
+
+// A leaf that runs from (0, 0) to (1, 0).
+fn leaf(under: Rgb, spot: Spot, green: Rgb, left: F32) -> Rgb {
+  (along, across) = (spot.point.x, spot.point.y.abs())
+  if not (0 < along < 1) { return under }
+
+  outline = 0.24 * (tau / 2 * along.pow(1.15)).sin() - across
+  bites = 0.1 * (spot.point.y * 22).sin().abs()
+  blade = spot.cover(min(outline, left * 1.25 - 0.05 - bites - along))
+  side_ribs = smoothstep(0.8, 1, ((along - across) * 42).sin())
+  shade = (if spot.point.y > 0 { 1.0 } else { 0.68 }) * (0.55 + 0.6 * along + 0.3 * side_ribs)
+  rib = spot.cover(0.022 * (1.2 - along) - across)
+  under.mix(green * shade, blade).mix(srgb(0xb5d377), 0.8 * rib)
+}
+
+pub fn stone(under: Rgb, spot: Spot, area: Disc) -> Rgb {
+  offset = spot.offset_from(area)
+  depth = obstacles.depth(area, spot.point)
+  slope = offset / (offset.length() + depth)
+  normal = vec3(slope.x, slope.y, saturate(1 - slope.length_squared()).sqrt())
+  grain = 0.65 * noise(spot.point / 9) + 0.35 * noise(spot.point / 1.8)
+  color = srgb(0x66625e).mix(srgb(0x948d82), grain) * (0.12 + saturate(normal.dot(toward_sun)))
+  under.mix(color, spot.cover(depth))
+}
