@@ -1,6 +1,6 @@
 // Long exposures of the scent, and the light that they make once they're tinted.
 import colors { Color }
-import shading { Rgb, black, srgb }
+import shading { Rgb, Vec2, black, srgb }
 import ./geometry { Extent, Pixel }
 import ./ground { Ground, footprint }
 
@@ -60,7 +60,26 @@ pub fn Film.add(edit self, exposure: Exposure, tint: Color) {
 // The trails' light at a pixel, and how much of what's under them it hides, from 0 to 1.
 pub data Glow { light: Rgb, cover: F32 }
 
-pub fn Film.glow(self, pixel: Pixel) -> Glow {
+// Blends the four pixels around the point. The outermost pixels extend to the picture's border.
+pub fn Film.glow_at(self, point: Vec2) -> Glow {
+  (left, right, across) = straddle(point.x, @grains[0].size)
+  (top, bottom, down) = straddle(point.y, @grains.size)
+  upper = @glow(Pixel { x: left, y: top }).mix(@glow(Pixel { x: right, y: top }), across)
+  lower = @glow(Pixel { x: left, y: bottom }).mix(@glow(Pixel { x: right, y: bottom }), across)
+  upper.mix(lower, down)
+}
+
+// The indexes on each side of a position, and how far it is from the first to the second.
+fn straddle(position: F32, size: Size) -> (Int, Int, F32) {
+  before = position.floor()
+  (before.to_int_clamped(0, size - 1), (before + 1).to_int_clamped(0, size - 1), position - before)
+}
+
+fn Glow.mix(self, other: Glow, share: F32) -> Glow {
+  Glow { light: @light.mix(other.light, share), cover: shading.mix(@cover, other.cover, share) }
+}
+
+fn Film.glow(self, pixel: Pixel) -> Glow {
   grain = @grains[pixel.y][pixel.x]
   if grain.weight == 0 { return Glow { light: black, cover: 0 } }
   Glow { light: grain.weighted_tints / grain.weight * grain.brightness, cover: grain.brightness }

@@ -27,3 +27,11 @@ test "old and new routes keep their own periods' tints, and a shared one blends 
   expect lights[2].r > 0 and lights[2].r == lights[2].b
   expect lights[3] == black
 }
+
+test "the glow is blended between pixels, and holds steady out to the border" {
+  var film = Film.new(Extent { width: 2, height: 1 })
+  film.add(exposure_of(["90"]), red)
+  full = film.glow(Pixel { x: 0, y: 0 }).cover
+  covers = [-0.5, 0, 0.5, 1, 1.5].map(x => film.glow_at(shading.vec2(F32(x), 0)).cover)
+  expect covers == [full, full, full / 2, 0, 0]
+}

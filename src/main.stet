@@ -1,17 +1,21 @@
-// trails SCENE FOLDER
+// trails SCENE FOLDER [--zoom N]
 import cli
 import io
 import system
 import ./colony { Colony }
 import ./exposure { Exposure, Film }
-import ./picture
+import ./picture { Zoom }
 import ./report
 import ./scene { Period, Scene }
 import ./scene_file
 
 // Develops pictures of the trails that leafcutter ants lay in SCENE, saves them in FOLDER, and
 // reports which leaf patches are linked to the nest.
-data Options { scene: cli.File, folder: cli.File }
+data Options {
+  scene: cli.File,
+  folder: cli.File,
+  zoom: Zoom = 1,  // paint the same trails N times as wide and high, for print
+}
 
 Options is cli.Cli { scene as "SCENE", folder as "FOLDER" }
 
@@ -28,7 +32,7 @@ fn run_period(edit colony: Colony, period: Period) -> Exposure {
   exposure
 }
 
-fn run(scene: Scene, folder: Path) {
+fn run(scene: Scene, folder: Path, zoom: Zoom) {
   io.make_folders(folder)
   var colony = Colony.new(scene), all_periods = Film.new(scene.size)
   for index, period in scene.periods {
@@ -37,11 +41,11 @@ fn run(scene: Scene, folder: Path) {
 
     var film = Film.new(scene.size)
     film.add(exposure, period.tint)
-    io.save("{folder}/period-{index + 1}.ppm", picture.ppm(colony, period.steps, film))
+    io.save("{folder}/period-{index + 1}.ppm", picture.ppm(colony, period.steps, film, zoom))
     io.write_stdout(report.describe(colony, index + 1, period))
   }
 
-  io.save("{folder}/all.ppm", picture.ppm(colony, colony.step + 1, all_periods))
+  io.save("{folder}/all.ppm", picture.ppm(colony, colony.step + 1, all_periods, zoom))
 }
 
 fn report_error(exit_code: u8, message: Str) -> u8 {
@@ -56,6 +60,6 @@ fn main() -> u8 {
     return report_error(1, "{options.scene.text()}{place}: {mistake.message}")
   }
 
-  run(scene, options.folder.path()) catch e { return report_error(3, "{e}") }
+  run(scene, options.folder.path(), options.zoom) catch e { return report_error(3, "{e}") }
   0
 }

@@ -52,3 +52,12 @@ test "a folder that can't be made exits with 3, before any work is done" with sc
     expect (outcome.exit_code, outcome.stdout) == (3, "")
   })
 }
+
+test "--zoom enlarges the pictures, and leaves the report alone" with scenarios {
+  with_scene(quiet_scene, () => {
+    expect run_command("scene big --zoom 3") == run_command("scene small")
+    file = read_file_bytes("big/all.ppm") else panic("it wasn't saved")
+    expect file.strip_prefix("P6\n24 18\n255\n")?.size == 3 * 24 * 18
+    expect run_command("scene big --zoom 0").exit_code == 2
+  })
+}

@@ -1,11 +1,14 @@
 // Paints a film of trails and the scenery around it as a PPM file.
 import arrays
-import shading { Rgb }
+import shading { Rgb, vec2 }
 import ./colony { Colony }
 import ./exposure { Film }
-import ./geometry { Disc, Pixel }
+import ./geometry { Disc }
 import ./scene { Puddle }
 import ./scenery { Spot }
+
+// How many of the picture's pixels go across one of the grid's.
+pub type Zoom = Int where 1 <= it <= 100
 
 // Something to paint, with how much of it there is, from 0 to 1.
 data Prop { area: Disc, amount: F32 = 1 }
@@ -13,20 +16,24 @@ data Prop { area: Disc, amount: F32 = 1 }
 type Props { puddles: List<Prop>, nests: List<Prop>, patches: List<Prop>, stones: List<Prop> }
 
 // The picture of the colony's last `steps` steps, whose trails are on the film.
-pub fn ppm(colony: Colony, steps: Int, film: Film) -> List<u8> {
-  (width, height) = (colony.scene.size.width, colony.scene.size.height)
+pub fn ppm(colony: Colony, steps: Int, film: Film, zoom: Zoom) -> List<u8> {
+  (width, height) = (colony.scene.size.width * zoom, colony.scene.size.height * zoom)
   props = Props.of(colony, steps)
   var pixels = List.filled(3 * width * height, u8(0))
   pixels.parallel_chunks(3 * width, (start, edit row) => {
-    y = start / (3 * width)
-    in_row = props.near_row(F32(y))
+    y = on_grid(start / (3 * width), zoom)
+    in_row = props.near_row(y)
     for x in 0..width {
-      row[3 * x..3 * x + 3].copy_from(bytes_of(paint(Pixel { x, y }, in_row, film)))
+      spot = Spot { point: vec2(on_grid(x, zoom), y), width: 1 / F32(zoom) }
+      row[3 * x..3 * x + 3].copy_from(bytes_of(paint(spot, in_row, film)))
     }
   })
 
   concat(["P6\n{width} {height}\n255\n", pixels])
 }
+
+// Where the center of one of the picture's rows or columns falls on the grid.
+fn on_grid(index: Int, zoom: Zoom) -> F32 { (F32(index) + 0.5) / F32(zoom) - 0.5 }
 
 fn Props.of(colony: Colony, steps: Int) -> Props {
   scene = colony.scene
@@ -70,14 +77,13 @@ fn each_near(props: [Prop], spot: Spot, visit: fn(Prop)) {
 }
 
 // The water goes under the trails, so that a route from before it rose still shows.
-fn paint(pixel: Pixel, props: Props, film: Film) -> Rgb {
-  spot = Spot { point: pixel.point(), width: 1 }
+fn paint(spot: Spot, props: Props, film: Film) -> Rgb {
   var color = scenery.soil(spot)
   each_near(props.puddles, spot, prop => {
     color = scenery.water(color, spot, prop.area, prop.amount)
   })
 
-  glow = film.glow(pixel)
+  glow = film.glow_at(spot.point)
   color = color * (1 - glow.cover) + glow.light
 
   each_near(props.nests, spot, prop => { color = scenery.nest(color, spot, prop.area) })

@@ -14,7 +14,7 @@ const still_life = """
 fn color_at(x: Int, start: Int, end: Int, text: Str = still_life) -> (Int, Int, Int) {
   var colony = Colony.new(scene_file.parse(text))
   for _ in 0..end { colony.advance() }
-  file = ppm(colony, end - start, Film.new(colony.scene.size))
+  file = ppm(colony, end - start, Film.new(colony.scene.size), zoom: 1)
   pixels = file.strip_prefix("P6\n80 20\n255\n") else panic("the header is wrong")
   at = 3 * (10 * 80 + x)
   (pixels[at], pixels[at + 1], pixels[at + 2])
