@@ -1,5 +1,4 @@
 // Paints a film of trails and the scenery around it as a PPM file.
-import arrays
 import shading { Rgb, vec2 }
 import ./colony { Colony }
 import ./exposure { Film }
@@ -97,5 +96,7 @@ fn paint(spot: Spot, props: Props, film: Film) -> Rgb {
 
 fn bytes_of(color: Rgb) -> [u8; 3] {
   shown = color.to_srgb()
-  arrays.map([shown.r, shown.g, shown.b], level => u8((level * 255).round().to_int_clamped(0, 255)))
+  [byte_of(shown.r), byte_of(shown.g), byte_of(shown.b)]
 }
+
+fn byte_of(level: F32) -> u8 { u8((level * 255).round().to_int_clamped(0, 255)) }
