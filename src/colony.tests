@@ -80,3 +80,40 @@ test "ants work their way out of a dead end and around it" {
   colony.run(3000)
   expect colony.harvest.in_nest == [20]
 }
+
+type Place = Int where 0 <= it < 16
+type Radius = Int where 1 <= it <= 4
+type Delay = Int where 0 <= it < 40
+
+// Checks the rules from the outside, with plain circles and none of the code's own geometry.
+test "wherever a puddle comes and goes, no ant moves in it and no piece is lost" (
+  x: Place,
+  y: Place,
+  radius: Radius,
+  delay: Delay,
+  seed: u16,
+) {
+  (appears, dries) = (100 + delay, 130 + delay)
+  var colony = colony_in("""
+    size 16 16
+    ants 30
+    seed {seed}
+    nest 3 8 1
+    patch oak 12 8 2 25
+    puddle {x} {y} {radius} from {appears} to {dries}
+    """)
+  for step in 0..dries + 10 {
+    before = colony.workers.map(worker => worker.at)
+    colony.advance()
+    for index, worker in colony.workers {
+      is_wet =
+        [before[index], worker.at].any(at => (at.x - x).pow(2) + (at.y - y).pow(2) <= radius.pow(2))
+      if is_wet and appears <= step < dries {
+        expect worker.at == before[index] and colony.ground.scent_at(worker.at) == 0
+      }
+    }
+
+    carried = colony.harvest.loads.count(load => load is not none)
+    expect colony.harvest.at_patch[0] + carried + colony.harvest.in_nest[0] == 25
+  }
+}

@@ -22,6 +22,9 @@ pub fn Disc.is_near(self, pixel: Pixel, reach: u32) -> Bool {
 }
 
 pub fn Disc.covers(self, pixel: Pixel) -> Bool {
+  claim result
+    == ((pixel.x - @x) * (pixel.x - @x) + (pixel.y - @y) * (pixel.y - @y) <= @radius * @radius)
+
   if not @is_near(pixel, u32(@radius)) { return false }
   (across, down) = (pixel.x - @x, pixel.y - @y)
   across * across + down * down <= @radius * @radius

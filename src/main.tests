@@ -61,3 +61,45 @@ test "--zoom enlarges the pictures, and leaves the report alone" with scenarios 
     expect run_command("scene big --zoom 0").exit_code == 2
   })
 }
+
+// How many pixels in these columns of a picture that's 80 by 20 are plainly red, and plainly blue.
+fn red_and_blue(name: Str, left: Int, right: Int) -> (Int, Int) {
+  file = read_file_bytes("out/{name}.ppm") else panic("{name} wasn't saved")
+  pixels = file.strip_prefix("P6\n80 20\n255\n") else panic("{name} has the wrong header")
+  var red = 0, blue = 0
+  for index in 0..80 * 20 {
+    [r, g, b] = pixels[3 * index..3 * index + 3] else panic("a pixel has three bytes")
+    if left <= index % 80 < right and g < 40 {
+      red += Int(r > 120 and b < 80)
+      blue += Int(b > 120 and r < 80)
+    }
+  }
+
+  (red, blue)
+}
+
+// The ants can only go left at first, and only right later. Each puddle covers the full height of
+// the eight columns around its center.
+const two_routes = """
+  size 80 20
+  ants 200
+  nest 40 10 2
+  patch west 5 10 2 9000
+  patch east 75 10 2 9000
+  puddle 62 10 11 from 0 to 600
+  puddle 18 10 11 from 600
+  period old 600 red
+  period new 600 blue
+  """
+
+test "an old route and a new one have their own periods' colors" with scenarios {
+  with_scene(two_routes, () => {
+    expect run_command("scene out").exit_code == 0
+    expect red_and_blue("period-1", 14, 22) is (8..=160, 0)
+      and red_and_blue("period-1", 58, 66) == (0, 0)
+    expect red_and_blue("period-2", 14, 22) == (0, 0)
+      and red_and_blue("period-2", 58, 66) is (0, 8..=160)
+    expect red_and_blue("all", 14, 22) is (8..=160, 0)
+      and red_and_blue("all", 58, 66) is (0, 8..=160)
+  })
+}

@@ -26,3 +26,40 @@ expect_text err 'no such file or folder'
 
 expect_exit 0 "$PROGRAM" --help
 expect_text out usage
+
+# The sample scene, at its real size.
+sample="$(dirname "$0")/../scenes/puddle.txt"
+expect_exit 0 "$PROGRAM" "$sample" first
+expect_text out 'hibiscus: linked by a chain of'
+expect_text out 'mango: not linked. Pieces: 0 at the patch, 0 carried, 1500 in the nest.'
+[ "$(ls first | tr '\n' ' ')" = 'all.ppm period-1.ppm period-2.ppm period-3.ppm ' ]
+
+# The same scene gives the same result, on one core as on many. Another seed gives another.
+sed 's/^\(period .*\) 2400/\1 300/' "$sample" > short
+one_core=
+if command -v taskset > /dev/null; then
+  one_core="taskset -c $(taskset -pc $$ | sed 's/.*: *//; s/[-,].*//')"
+fi
+"$PROGRAM" short many > many.txt
+$one_core "$PROGRAM" short one > one.txt
+diff many.txt one.txt
+diff -r many one
+sed 's/^seed .*/seed 2/' short > reseeded
+"$PROGRAM" reseeded other > /dev/null
+if cmp -s many/all.ppm other/all.ppm; then echo 'the seed changed nothing'; exit 1; fi
+
+# The ends of the ranges.
+for size in '65535 1' '1 65535' '1 1'; do
+  cat > extreme <<SCENE
+size $size
+seed 4294967295
+strong 500
+nest 0 0 65535
+patch oak 0 0 65535 4294967295
+stone -65535 -65535 65535
+puddle 65535 65535 65535 from 590 to 4294967295
+period all 600
+SCENE
+  expect_exit 0 "$PROGRAM" extreme pictures
+done
+expect_exit 0 "$PROGRAM" extreme pictures --zoom 100
