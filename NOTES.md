@@ -18,5 +18,23 @@
 4. A patch is reported as linked if, and only if, an unbroken chain of strongly scented pixels joins
    it to the nest.
 5. A puddle stands for just the steps that I scheduled.
-6. A route has the color of the period in which it was used.
+6. A route has the color of the period in which its scent lay on the ground.
 7. The same scene always gives the same pictures and the same report.
+
+## Other rules
+- Stones and puddles are lumpy. They swell up to a quarter past their radius, and may lie partly or
+  wholly outside the picture. The nest and the patches count as exact circles.
+- The centers of the nest and the patches have to be in the picture, and no stone may cover the
+  nest's. A puddle may, and the ants there wait for it to dry.
+- Ants can't leave the picture. They first come out over the first 500 steps.
+- Rising water washes away the scent under it. Scent that spreads onto an obstacle is lost.
+- Scent takes about 90 steps to fade by half, so an abandoned route shows faintly in the next
+  period's picture.
+- A bare patch is still reported as linked if a strong trail reaches it.
+- A puddle that stood for only part of an exposure is painted fainter, with the trails from its dry
+  time on top. Leaves are painted as they are when the exposure ends.
+- Periods that name no color take six in turn, so the seventh repeats the first.
+- Patches need different names. Sizes, radii and coordinates go up to 65,535, counts and steps to
+  4,294,967,295, and the zoom to 100.
+- A run replaces pictures of the same names, and removes nothing, not even the later periods of an
+  earlier run.

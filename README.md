@@ -1,3 +1,71 @@
 # Trails Around the Puddle
 
-Develops a veinlike picture from the scent that thousands of simulated leafcutter ants leave.
+Develops a veinlike picture from the scent that thousands of simulated leafcutter ants leave. You
+place a nest, leaf patches and stones, and schedule puddles. Nobody draws the trails: each ant has a
+rough sense of where it's going, sniffs ahead, turns toward scent and lays more, which spreads and
+fades. Each period of the story gets its own color, so old and new routes can be told apart.
+
+    stet release -o out/trails
+    out/trails scenes/puddle.txt out/pictures
+    out/trails scenes/puddle.txt out/print --zoom 4
+
+That takes about five seconds, and saves a long exposure of each period (`period-1.ppm`,
+`period-2.ppm` and so on) and one of them all (`all.ppm`), where routes that several periods shared
+blend their colors. `--zoom 4` paints the same trails four times as wide and high. After each period
+it prints a report, with lines like these:
+
+    Period 2, flood (steps 2400 to 4799, #2ec4f0)
+      hibiscus: linked by a chain of 803 pixels. Pieces: 18097 at the patch, 505 carried, 1398 in the nest.
+      mango: not linked. Pieces: 0 at the patch, 0 carried, 1500 in the nest.
+      Waiting for the water to dry: 663 ants.
+
+It exits with 1 for a mistake in the scene, 2 for a wrong command line or a scene that can't be
+read, and 3 if a picture or the report can't be written.
+
+## A scene
+
+A scene is a text file with a line for each thing, and `//` begins a comment. It needs a nest and at
+least one period. Places are in pixels from the top left, and a name is one word. Steps count from
+0, and an ant walks one pixel in each, so allow a period a few times the distance to its patches.
+
+| Line | Meaning |
+|-|-|
+| `nest X Y RADIUS` | Where the ants come out, and bring their pieces |
+| `patch NAME X Y RADIUS PIECES` | Leaves, which are drawn cut back as their pieces are taken |
+| `stone X Y RADIUS` | Overlap several to make a wall |
+| `puddle X Y RADIUS from STEP to STEP` | It appears at the first step, and is dry at the second. Without `to STEP`, it stays |
+| `period NAME STEPS COLOR` | Periods run in order. The color, such as `#ffa62b` or `gold`, may be left out |
+| `size WIDTH HEIGHT` | 900 by 600 if it's left out |
+| `ants COUNT` | 8000 if it's left out. More make a denser, brighter network |
+| `seed NUMBER` | 1 if it's left out. Another seed grows another network |
+| `strong FOOTPRINTS` | How much scent a pixel needs to be part of a link, from 1 to 500. 5 if it's left out |
+
+A footprint is the scent that an ant lays in one step, and an ant with a leaf lays two. A run takes
+about 75 bytes of memory for each pixel. On four cores, 60,000 ants take about a minute for 6,000
+steps on a grid of 3000 by 2000.
+
+## What's proved, and what's tested
+
+Proved, for every scene and every step that finishes:
+
+- The ground is blocked just where there's a stone, or a puddle that's scheduled for that step. Each
+  covers at least the circle that you gave it.
+- An ant stays put or moves to a neighboring pixel, and never moves from, onto or across the corner
+  of a blocked one.
+- A blocked pixel has no scent, and scent appears only under an ant or beside a pixel that had some.
+- Each patch's pieces at the patch, carried and in the nest add up to what it began with. An ant
+  only gets a piece at that piece's patch, and only parts with it in the nest.
+- A patch is found to be linked if, and only if, a chain of strongly scented pixels that share sides
+  runs from it to the nest.
+
+Only tested: reading the scene, the wording of the report, that the chain whose length it gives is a
+shortest one, that ants find leaves and get around obstacles, that they can't smell through a wall,
+how far an outline swells past its circle, the pictures and their tints, and that a scene gives the
+same result on any number of cores. That the program never panics isn't proved: arithmetic and
+indexes are checked at run time.
+
+## The code
+
+`src/colony.stet` takes one step of the simulation and has the main claims. It uses `obstacles`,
+`ground` (scent) and `harvest` (leaf pieces), and each ant's `errand` (its goal) and `ant` (its
+steering). `links` and `report` make the report, and `exposure`, `scenery` and `picture` the pictures.
