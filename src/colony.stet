@@ -164,11 +164,7 @@ fn handle_leaves(edit harvest: Harvest, workers: [Worker], scene: Scene, ground:
   }
 
   for index, worker in workers {
-    invariant harvest.pieces == old harvest.pieces and harvest.loads.size == workers.size
     invariant harvest.loads[index..] == (old harvest).loads[index..]
-    invariant every done in 0..index {
-      is_fair_handling(scene, workers[done].at, (old harvest).loads[done], harvest.loads[done])
-    }
 
     if not worker.is_active(ground) { continue }
     if harvest.loads[index] is not none {

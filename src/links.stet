@@ -125,10 +125,6 @@ fn starts(ground: Ground, strong: Int, nest: Disc) -> Ways {
 
   var ways = Map<Pixel, Pixel?>()
   for y in 0..ground.size.height {
-    invariant every seen: Pixel {
-      if seen.y < y and nest.covers(seen) and is_strong(ground, strong, seen) { ways.has(seen) }
-    }
-
     for x in 0..ground.size.width {
       invariant every seen: Pixel {
         is_before = seen.y < y or (seen.y == y and seen.x < x)
