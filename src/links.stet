@@ -35,7 +35,9 @@ pub fn find_chains(ground: Ground, strong: Int, nest: Disc, patches: [Disc]) -> 
   }
 
   ways = flood(ground, strong, nest)
-  patches.map(patch => chain_from(patch, ways, ground, strong, nest))
+  var chains = List<List<Pixel>?>()
+  for patch in patches { chains.push(chain_from(patch, ways, ground, strong, nest)) }
+  chains
 }
 
 spec fn leads_home(ways: Ways, ground: Ground, strong: Int, nest: Disc) -> Bool {
