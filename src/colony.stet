@@ -3,7 +3,7 @@ import random { Rng }
 import ./ant { Ant, Soil, uneven_soil }
 import ./errand { Errand, Situation }
 import ./geometry { Pixel }
-import ./ground { Ground, footprint, scent_beside }
+import ./ground { Ground, footprint, lingering_scent, saturated, scent_beside }
 import ./harvest { Harvest }
 import ./obstacles { is_blocked }
 import ./scene { Scene }
@@ -50,6 +50,17 @@ pub spec fn is_fair_move(ground: Ground, from: Pixel, to: Pixel) -> Bool {
   to == from or (is_adjacent(from, to) and all_touched_are_open(ground, from, to))
 }
 
+// An ant lays one footprint where it stands, or two if it has a leaf, once it has come out.
+spec fn footprints_of(worker: Worker, load: Size?, pixel: Pixel) -> Int {
+  if worker.at != pixel or worker.errand is :resting(_) { return 0 }
+  if load is none { 1 } else { 2 }
+}
+
+pub spec fn footprints_on(pixel: Pixel, workers: [Worker], loads: [Size?]) -> Int {
+  range_list(0, workers.size)
+    .sum(ant => footprints_of(workers[ant], loads.get(ant) else none, pixel))
+}
+
 pub fn Colony.new(scene: Scene) -> Colony {
   claim result.scene == scene and result.step == -1
   claim every worker in result.workers { worker.at == scene.nest.center() }
@@ -80,6 +91,14 @@ pub fn Colony.advance(edit self) {
   // An ant stays where it is, or steps to the next pixel without touching a stone or water.
   claim every index in 0..@workers.size {
     is_fair_move(@ground, (old @workers)[index].at, @workers[index].at)
+  }
+
+  // In every step the old scent spreads and fades once, and then the ants add theirs.
+  claim every pixel: Pixel {
+    if @ground.is_open(pixel) {
+      laid = footprint * footprints_on(pixel, @workers, @harvest.loads)
+      @ground.scent_at(pixel) == min(lingering_scent(old @ground, @ground, pixel) + laid, saturated)
+    }
   }
 
   // Scent never jumps. It's only where an ant stands, or on or beside a pixel that had some.
@@ -195,7 +214,21 @@ fn lay_scent(edit ground: Ground, workers: [Worker], harvest: Harvest) {
       or workers.any(worker => worker.at == pixel)
   }
 
+  claim every pixel: Pixel {
+    if ground.is_open(pixel) {
+      laid = footprint * footprints_on(pixel, workers, harvest.loads)
+      ground.scent_at(pixel) == min((old ground).scent_at(pixel) + laid, saturated)
+    }
+  }
+
   for index, worker in workers {
+    invariant every pixel: Pixel {
+      if ground.is_open(pixel) {
+        laid = footprint * footprints_on(pixel, workers[..index], harvest.loads)
+        ground.scent_at(pixel) == min((old ground).scent_at(pixel) + laid, saturated)
+      }
+    }
+
     if worker.is_active(ground) {
       ground.lay(worker.at, if harvest.loads[index] is none { footprint } else { 2 * footprint })
     }

@@ -117,3 +117,45 @@ test "wherever a puddle comes and goes, no ant moves in it and no piece is lost"
     expect colony.harvest.at_patch[0] + carried + colony.harvest.in_nest[0] == 25
   }
 }
+
+fn Colony.total_scent(self) -> Int { @ground.scent.sum(row => row.sum(scent => Int(scent))) }
+
+test "scent that nobody renews fades in every step, and by half in about 90" {
+  var colony = colony_in("size 31 31\nants 0\nnest 1 1 1")
+  colony.ground.lay(Pixel { x: 15, y: 15 }, saturated)
+  var steps = 0
+  while colony.total_scent() > saturated / 2 {
+    before = colony.total_scent()
+    colony.advance()
+    steps += 1
+    expect colony.total_scent() < before
+  }
+
+  expect 85 <= steps <= 95
+}
+
+test "an ant lays nothing until it comes out, then a footprint a step, and two with a leaf" {
+  var colony = colony_in("size 30 9\nants 1\nnest 4 4 1\npatch oak 25 4 2 5")
+  var seen = Set<Int>()
+  for _ in 0..700 {
+    var expected = copy colony.ground
+    colony.advance()
+    worker = colony.workers[0]
+    has_leaf = colony.harvest.loads[0] is not none
+    footprints: u32 = if worker.errand is :resting(_) { 0 } else if has_leaf { 2 } else { 1 }
+    expected.spread_and_fade()
+    expected.lay(worker.at, footprints * footprint)
+    expect colony.ground.scent == expected.scent
+    seen.add(footprints)
+  }
+
+  expect seen == Set.of([0, 1, 2])
+}
+
+test "the ants come out a few at a time, over the first 500 steps" {
+  var colony = colony_in("size 9 9\nants 200\nnest 4 4 1")
+  colony.run(250)
+  expect 70 < colony.workers.count(worker => worker.errand is :resting(_)) < 130
+  colony.run(250)
+  expect colony.workers.all(worker => worker.errand is not :resting(_))
+}

@@ -6,7 +6,7 @@ import ./obstacles { Mask, fits }
 pub const footprint = 2048
 
 // The most that a pixel can soak up, which is about 512 footprints.
-const saturated = (1 << 20) - 1
+pub const saturated = (1 << 20) - 1
 
 pub type Scent = u32 where it <= saturated
 
@@ -108,6 +108,22 @@ pub spec fn scent_beside(ground: Ground, pixel: Pixel) -> Int {
     + ground.scent_at(Pixel { x: x + 1, y })
     + ground.scent_at(Pixel { x, y: y - 1 })
     + ground.scent_at(Pixel { x, y: y + 1 })
+}
+
+// What's on an open pixel after the scent of `before` has spread and faded for one step, among the
+// obstacles of `now`. A pixel that has just been flooded passes nothing on.
+pub spec fn lingering_scent(before: Ground, now: Ground, pixel: Pixel) -> Int {
+  (x, y) = (pixel.x, pixel.y)
+  if not now.is_open(pixel) { return 0 }
+  beside = unwashed_scent(before, now, Pixel { x: x - 1, y })
+    + unwashed_scent(before, now, Pixel { x: x + 1, y })
+    + unwashed_scent(before, now, Pixel { x, y: y - 1 })
+    + unwashed_scent(before, now, Pixel { x, y: y + 1 })
+  (kept * before.scent_at(pixel) + passed * beside) / whole
+}
+
+spec fn unwashed_scent(before: Ground, now: Ground, pixel: Pixel) -> Int {
+  if now.is_open(pixel) { before.scent_at(pixel) } else { 0 }
 }
 
 // Scent that spreads onto a stone, into water or off the picture is lost.
