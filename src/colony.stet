@@ -4,7 +4,7 @@ import ./ant { Ant, Soil, uneven_soil }
 import ./errand { Errand, Situation }
 import ./geometry { Pixel }
 import ./ground { Ground, footprint, lingering_scent, saturated, scent_beside }
-import ./harvest { Harvest }
+import ./harvest { Harvest, is_moved_by_ants, one_more_move }
 import ./obstacles { is_blocked }
 import ./scene { Scene }
 
@@ -115,6 +115,13 @@ pub fn Colony.advance(edit self) {
     is_fair_handling(@scene, @workers[index].at, (old @harvest).loads[index], @harvest.loads[index])
   }
 
+  // An ant that's caught by water keeps what it had.
+  claim every index, worker in @workers {
+    if not @ground.is_open(worker.at) { @harvest.loads[index] == (old @harvest).loads[index] }
+  }
+
+  claim is_moved_by_ants(old @harvest, @harvest)
+
   @step += 1
   if obstacles.change_at(@scene, @step) { @ground.set_obstacles(obstacles.mask_at(@scene, @step)) }
   @ground.spread_and_fade()
@@ -182,15 +189,25 @@ fn handle_leaves(edit harvest: Harvest, workers: [Worker], scene: Scene, ground:
     is_fair_handling(scene, workers[index].at, (old harvest).loads[index], harvest.loads[index])
   }
 
+  claim every index, worker in workers {
+    if not ground.is_open(worker.at) { harvest.loads[index] == (old harvest).loads[index] }
+  }
+
+  claim is_moved_by_ants(old harvest, harvest)
+
   for index, worker in workers {
     invariant harvest.loads[index..] == (old harvest).loads[index..]
+    invariant is_moved_by_ants(old harvest, harvest)
 
     if not worker.is_active(ground) { continue }
+    spec earlier = harvest
     if harvest.loads[index] is not none {
       if scene.nest.covers(worker.at) { harvest.deliver(index) }
     } else if stocked_patch_at(worker.at, scene, harvest) is some(patch) {
       harvest.cut(index, patch)
     }
+
+    proof one_more_move(old harvest, earlier, harvest, index)
   }
 }
 

@@ -159,3 +159,49 @@ test "the ants come out a few at a time, over the first 500 steps" {
   colony.run(250)
   expect colony.workers.all(worker => worker.errand is not :resting(_))
 }
+
+fn is_within(at: Pixel, x: Int, y: Int, radius: Int) -> Bool {
+  (at.x - x).pow(2) + (at.y - y).pow(2) <= radius.pow(2)
+}
+
+// The ash may overlap the oak or the nest, and the water covers the nest for a while.
+test "a ledger of what each ant picks up and puts down agrees with the counts" (
+  x: Place,
+  y: Place,
+  seed: u16,
+) {
+  var colony = colony_in("""
+    size 16 16
+    ants 60
+    seed {seed}
+    nest 3 8 2
+    patch oak 12 8 2 40
+    patch ash {x} {y} 2 7
+    puddle 3 8 3 from 150 to 170
+    """)
+  centers = [(12, 8), (x, y)]
+  var at_patch: List<Int> = [40, 7], in_nest: List<Int> = [0, 0]
+  for _ in 0..250 {
+    before = copy colony.harvest.loads
+    colony.advance()
+    for ant, worker in colony.workers {
+      after = colony.harvest.loads[ant]
+      if after == before[ant] { continue }
+      expect colony.ground.is_open(worker.at)
+      if before[ant] is some(patch) {
+        expect after is none and is_within(worker.at, 3, 8, 2)
+        in_nest[patch] += 1
+      } else if after is some(patch) {
+        expect is_within(worker.at, centers[patch].0, centers[patch].1, 2)
+        at_patch[patch] -= 1
+      }
+    }
+
+    for patch in 0..2 {
+      expect colony.harvest.at_patch[patch] == at_patch[patch]
+      expect colony.harvest.in_nest[patch] == in_nest[patch]
+    }
+  }
+
+  expect in_nest.sum() > 0
+}

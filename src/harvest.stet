@@ -19,6 +19,37 @@ pub type Harvest {
     @at_patch[patch] + @loads.count(load => load == patch) + @in_nest[patch] == @pieces[patch]
   }
 
+// How many ants had the load `from` before, and have the load `to` after.
+pub spec fn moves(before: [Size?], after: [Size?], from: Size?, to: Size?) -> Int {
+  range_list(0, min(before.size, after.size)).count(ant => before[ant] == from and after[ant] == to)
+}
+
+// A patch loses just the pieces that ants picked up, and the nest gains just those that they put
+// down, so no piece gets from one to the other without being carried.
+pub spec fn is_moved_by_ants(before: Harvest, after: Harvest) -> Bool {
+  after.pieces == before.pieces and every patch in 0..after.pieces.size {
+    after.at_patch[patch] == before.at_patch[patch] - moves(before.loads, after.loads, none, patch)
+      and after.in_nest[patch]
+        == before.in_nest[patch] + moves(before.loads, after.loads, patch, none)
+  }
+}
+
+// That stays true when one more ant picks up a piece or puts one down.
+pub proof fn one_more_move(first: Harvest, before: Harvest, after: Harvest, ant: Size) {
+  require is_moved_by_ants(first, before), after.pieces == before.pieces
+  require ant < first.loads.size, first.loads.size == before.loads.size == after.loads.size
+  require before.loads[ant] == first.loads[ant]
+  require after.loads == before.loads.with_item_at(ant, after.loads[ant])
+  require every patch in 0..after.pieces.size {
+    is_cut = before.loads[ant] is none and after.loads[ant] == patch
+    is_delivered = before.loads[ant] == patch and after.loads[ant] is none
+    after.at_patch[patch] == before.at_patch[patch] - Int(is_cut)
+      and after.in_nest[patch] == before.in_nest[patch] + Int(is_delivered)
+  }
+
+  claim is_moved_by_ants(first, after)
+}
+
 pub fn Harvest.new(patches: [Patch], ants: Count) -> Harvest {
   claim result.pieces == patches.map(patch => patch.pieces) and result.at_patch == result.pieces
   claim result.loads.size == ants
