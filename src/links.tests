@@ -1,4 +1,6 @@
+import random
 import ./ground { footprint }
+import ./plain_links { shortest_chain }
 import ./sketches { sketched_ground }
 
 // The nest covers the top left pixel and the two beside it.
@@ -29,4 +31,27 @@ test "pixels that only touch at a corner aren't a chain" {
 
 test "a strong trail that stops short of the nest links nothing" {
   expect chain_sizes(["..999"]) == [none]
+}
+
+type Place = Int where 0 <= it < 9
+type Radius = Int where 1 <= it <= 2
+
+test "on any ground, the chain is as short as a plain search's" (
+  seed: u16,
+  x: Place,
+  y: Place,
+  radius: Radius,
+) {
+  var rng = random.new(seed)
+  rows = List.filled_by(
+    9,
+    _ => List.filled_by(9, _ => ["#", "4", "5", "5", "9", "9"][rng.below(6)]).join(""),
+  )
+  nest = Disc { x, y, radius }
+  patches = List.filled_by(9, row => Disc { x: 8 - row % 2, y: row, radius: 1 })
+  chains = find_chains(sketched_ground(rows), 5 * footprint, nest, patches)
+  is_strong = rows.map(row => row.bytes.map(mark => mark is '5' | '9'))
+  for index, patch in patches {
+    expect chains[index].map(chain => chain.size) == shortest_chain(is_strong, patch, nest)
+  }
 }

@@ -30,6 +30,20 @@ pub fn survey(colony: Colony) -> List<Finding> {
     (finding.chain is not none) == any chain: List<Pixel> { links_patch(chain, colony, patch) }
   }
 
+  // The length that's given is that of a real chain.
+  claim every patch, finding in result {
+    if finding.chain is some(size) {
+      any chain: List<Pixel> { links_patch(chain, colony, patch) and chain.size == size }
+    }
+  }
+
+  // Each count is the harvest's own, and no piece is left out of them.
+  claim every patch, finding in result {
+    finding.pieces.at_patch == colony.harvest.at_patch[patch]
+      and finding.pieces.carried == colony.harvest.loads.count(load => load == patch)
+      and finding.pieces.in_nest == colony.harvest.in_nest[patch]
+  }
+
   claim every patch, finding in result {
     finding.pieces.at_patch + finding.pieces.carried + finding.pieces.in_nest
       == colony.scene.patches[patch].pieces

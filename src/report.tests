@@ -1,3 +1,4 @@
+import ./plain_links { shortest_chain }
 import ./scene_file
 
 // The report after each period of the scene.
@@ -41,3 +42,55 @@ expect describe_finding(Finding {
   chain: 41,
   pieces: Tally { at_patch: 1, carried: 2, in_nest: 3 },
 }) == "linked by a chain of 41 pixels. Pieces: 1 at the patch, 2 carried, 3 in the nest."
+
+// The report's lines about the patches, worked out from the scent and the loads themselves.
+fn plain_lines(colony: Colony) -> List<Text> {
+  (scene, harvest) = (colony.scene, colony.harvest)
+  is_strong = colony.ground.scent.map(row => row.map(scent => scent >= scene.strong * footprint))
+  List.filled_by(scene.patches.size, index => {
+    patch = scene.patches[index]
+    link = match shortest_chain(is_strong, patch.area, scene.nest) {
+      none => "not linked"
+      some(1) => "linked by a chain of 1 pixel"
+      some(size) => "linked by a chain of {size} pixels"
+    }
+
+    carried = harvest.loads.count(load => load == index)
+    counts = "{harvest.at_patch[index]} at the patch, {carried} carried, {harvest.in_nest[index]}"
+    "  {patch.name}: {link}. Pieces: {counts} in the nest."
+  })
+}
+
+// The elm touches the nest, and the fir is under a stone.
+const grove = """
+  size 40 20
+  ants 100
+  nest 8 10 3
+  patch oak 34 4 3 900
+  patch fir 20 18 1 50
+  patch ash 32 16 3 20
+  patch elm 4 10 1 5
+  stone 20 18 2
+  period all 1
+  """
+
+test "each patch's line has its own name, link and counts" (seed: u16, strength: u8) {
+  scene = scene_file.parse("{grove}\nseed {seed}\nstrong {1 + strength % 12}")
+  var colony = Colony.new(scene)
+  for step in 1..=400 {
+    colony.advance()
+    if step % 100 == 0 {
+      expect describe(colony, 1, scene.periods[0]).lines()[1..].join("\n")
+        == plain_lines(colony).join("\n")
+    }
+  }
+
+  expect colony.harvest.loads.has(0) and colony.harvest.in_nest[0] > 0
+}
+
+test "even one ant that's waiting is reported" {
+  reports =
+    reports_of("size 9 9\nants 1\nnest 4 4 1\npuddle 4 4 1 from 0 to 1\nperiod wet 1\nperiod dry 1")
+  expect reports.map(report => report.lines()[1..].join(""))
+    == ["  Waiting for the water to dry: 1 ant.", ""]
+}
