@@ -11,13 +11,31 @@ const half_bright: F32 = 22
 const contrast: F32 = 1.35
 
 // The scent that lay on each pixel, summed over some glimpses of the ground.
-pub type Exposure { totals: List<List<Int>>, glimpses: Int = 0 }
+pub type Exposure {
+  pub readonly size: Extent,
+  pub readonly glimpses: Int = 0,
+  totals: List<List<Int>>,
+}
+  claim @totals.size == @size.height and every row in @totals { row.size == @size.width }
+
+pub spec fn Exposure.total_at(self, pixel: Pixel) -> Int {
+  if @size.contains(pixel) { @totals[pixel.y][pixel.x] } else { 0 }
+}
 
 pub fn Exposure.new(size: Extent) -> Exposure {
-  Exposure { totals: List.filled(size.height, List.filled(size.width, 0)) }
+  claim result.size == size and result.glimpses == 0
+  claim every pixel: Pixel { result.total_at(pixel) == 0 }
+
+  Exposure { size, totals: List.filled(size.height, List.filled(size.width, 0)) }
 }
 
 pub fn Exposure.glimpse(edit self, ground: Ground) {
+  proved require ground.size == @size
+  claim @size == old @size and @glimpses == old @glimpses + 1
+  claim every pixel: Pixel {
+    @total_at(pixel) == (old self).total_at(pixel) + ground.scent_at(pixel)
+  }
+
   @glimpses += 1
   @totals.parallel_each((y, edit row) => {
     for x, scent in ground.scent[y] { row[x] += scent }

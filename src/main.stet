@@ -2,8 +2,9 @@
 import cli
 import io
 import system
-import ./colony { Colony }
+import ./colony { Colony, is_free }
 import ./exposure { Exposure, Film }
+import ./geometry { Pixel }
 import ./picture { Zoom }
 import ./report
 import ./scene { Period, Scene }
@@ -23,8 +24,34 @@ Options is cli.Cli { scene as "SCENE", folder as "FOLDER" }
 const steps_per_glimpse = 8
 
 fn run_period(edit colony: Colony, period: Period) -> Exposure {
+  claim colony.scene == old colony.scene and colony.step == old colony.step + period.steps
+
+  // The exposure sees the period's last step, and every eighth one before it, back to its start.
+  claim result.glimpses == period.steps.ceil_div(8)
+  claim before Exposure.glimpse(exposure, _) {
+    glimpses_left = period.steps.ceil_div(8) - 1 - exposure.glimpses
+    Colony.advance.calls.size == period.steps - 8 * glimpses_left
+  }
+
+  // No trail shows where a stone or water stood for the whole period, even if one was there before.
+  claim every pixel: Pixel {
+    if result.total_at(pixel) != 0 {
+      any step in old colony.step + 1..=colony.step { is_free(colony.scene, step, pixel) }
+    }
+  }
+
   var exposure = Exposure.new(colony.scene.size)
   for steps_left in reverse 0..period.steps {
+    invariant colony.scene == old colony.scene and exposure.size == colony.scene.size
+    invariant colony.step == old colony.step + period.steps - steps_left
+    invariant Colony.advance.calls.size == period.steps - steps_left
+    invariant exposure.glimpses == period.steps.ceil_div(8) - steps_left.ceil_div(8)
+    invariant every pixel: Pixel {
+      if exposure.total_at(pixel) != 0 {
+        any step in old colony.step + 1..=colony.step { is_free(colony.scene, step, pixel) }
+      }
+    }
+
     colony.advance()
     if steps_left % steps_per_glimpse == 0 { exposure.glimpse(colony.ground) }
   }
@@ -32,10 +59,37 @@ fn run_period(edit colony: Colony, period: Period) -> Exposure {
   exposure
 }
 
+// How many steps the first `count` periods take.
+spec fn steps_in_first(scene: Scene, count: Int) -> Int {
+  scene.periods.first_items(count).sum(period => period.steps)
+}
+
 fn run(scene: Scene, folder: Path, zoom: Zoom) {
+  // Each period is reported on, in order, as its last step ends.
+  claim if succeeds { report.describe.calls.size == scene.periods.size }
+  claim before report.describe(colony, number, period) {
+    number == report.describe.calls.size + 1
+      and scene.periods.get(number - 1) == period
+      and colony.scene == scene
+      and colony.step + 1 == steps_in_first(scene, number)
+  }
+
+  // A period's picture is of its own steps, and the last picture is of them all.
+  claim if succeeds { picture.ppm.calls.size == scene.periods.size + 1 }
+  claim before picture.ppm(colony, steps, _, _) {
+    index = picture.ppm.calls.size
+    colony.scene == scene
+      and colony.step + 1 == steps_in_first(scene, index + 1)
+      and steps
+        == if scene.periods.get(index) is some(period) { period.steps } else { colony.step + 1 }
+  }
+
   io.make_folders(folder)
   var colony = Colony.new(scene), all_periods = Film.new(scene.size)
   for index, period in scene.periods {
+    invariant colony.scene == scene and colony.step + 1 == steps_in_first(scene, index)
+    invariant report.describe.calls.size == index and picture.ppm.calls.size == index
+
     exposure = run_period(edit colony, period)
     all_periods.add(exposure, period.tint)
 

@@ -1,5 +1,6 @@
 // These tests run the real main on a simulated machine.
 import server/scenarios { CommandResult, read_file_bytes, run_command }
+import ./prints { Print }
 
 // Runs a test's commands on a machine where the file "scene" has this text.
 fn with_scene(text: Str, commands: fn()) {
@@ -101,5 +102,91 @@ test "an old route and a new one have their own periods' colors" with scenarios 
       and red_and_blue("period-2", 58, 66) is (0, 8..=160)
     expect red_and_blue("all", 14, 22) is (8..=160, 0)
       and red_and_blue("all", 58, 66) is (0, 8..=160)
+  })
+}
+
+fn saved(name: Str) -> Print {
+  Print.read(read_file_bytes("out/{name}.ppm") else panic("{name} wasn't saved"))
+}
+
+test "a route shows in its period's picture even if it's gone by the end" with scenarios {
+  with_scene(
+    two_routes.replace("period old 600 red\nperiod new 600 blue", "period both 1200 red"),
+    () => {
+      expect run_command("scene out").exit_code == 0
+      expect red_and_blue("period-1", 14, 22) is (8..=160, 0)
+      expect red_and_blue("period-1", 58, 66) is (8..=160, 0)
+    },
+  )
+}
+
+// Each puddle stands for just one period, and the last stands for none of them.
+const three_puddles = """
+  size 50 10
+  ants 0
+  nest 0 0 1
+  puddle 10 5 3 from 0 to 2
+  puddle 20 5 3 from 2 to 5
+  puddle 30 5 3 from 5 to 9
+  puddle 40 5 3 from 9
+  period first 2
+  period second 3
+  period third 4
+  """
+
+test "a puddle shows in its own period's picture and in the last, and in no other" with scenarios {
+  with_scene(three_puddles, () => {
+    expect run_command("scene out").exit_code == 0
+    (name, expected) = each(
+      ("period-1", [true, false, false, false]),
+      ("period-2", [false, true, false, false]),
+      ("period-3", [false, false, true, false]),
+      ("all", [true, true, true, false]),
+    )
+    print = saved(name)
+    expect [10, 20, 30, 40].map(x => print.at(x, 5).b > print.at(x, 5).r) == expected
+  })
+}
+
+type Steps = Int where 1 <= it <= 40
+
+// The exposures are taken here by counting forward, with none of main's loops.
+test "each picture and report is of its own steps, however long the periods are" (
+  second: Steps,
+  third: Steps,
+  zoom_in: Bool,
+) with scenarios {
+  text = """
+    size 24 12
+    ants 300
+    nest 4 6 1
+    patch oak 19 6 2 60
+    stone 11 2 2
+    puddle 12 8 2 from 70 to 110
+    period first 81 red
+    period second {second} lime
+    period third {third} blue
+    """
+  scene = scene_file.parse(text)
+  zoom: Zoom = if zoom_in { 2 } else { 1 }
+  with_scene(text, () => {
+    outcome = run_command("scene out --zoom {zoom}")
+    var colony = Colony.new(scene), whole = Film.new(scene.size), reports = ""
+    for index, period in scene.periods {
+      var exposure = Exposure.new(scene.size), film = Film.new(scene.size)
+      for step in 1..=period.steps {
+        colony.advance()
+        if step % 8 == period.steps % 8 { exposure.glimpse(colony.ground) }
+      }
+
+      film.add(exposure, period.tint)
+      whole.add(exposure, period.tint)
+      reports.add(report.describe(colony, index + 1, period))
+      expect saved("period-{index + 1}")
+        == Print.read(picture.ppm(colony, period.steps, film, zoom))
+    }
+
+    expect saved("all") == Print.read(picture.ppm(colony, 81 + second + third, whole, zoom))
+    expect outcome == CommandResult { stdout: reports }
   })
 }
