@@ -35,3 +35,19 @@ test "the glow is blended between pixels, and holds steady out to the border" {
   covers = [-0.5, 0, 0.5, 1, 1.5].map(x => film.glow_at(shading.vec2(F32(x), 0)).cover)
   expect covers == [full, full, full / 2, 0, 0]
 }
+
+test "more scent is brighter" {
+  exposure = exposure_of(["0123456789"])
+  for x in 1..10 {
+    expect exposure.brightness(Pixel { x: x - 1, y: 0 }) < exposure.brightness(Pixel { x, y: 0 })
+  }
+}
+
+test "a route keeps the color of the period that used it, though a scout crossed it in another" {
+  var film = Film.new(Extent { width: 2, height: 1 })
+  film.add(exposure_of(["91"]), red)
+  film.add(exposure_of(["19"]), blue)
+  (old_route, new_route) = (film.glow(Pixel { x: 0, y: 0 }), film.glow(Pixel { x: 1, y: 0 }))
+  expect old_route.light.r > 100 * old_route.light.b and new_route.light.b > 100 * new_route.light.r
+  expect old_route.cover == new_route.cover
+}

@@ -1,5 +1,6 @@
 // These tests run the real main on a simulated machine.
 import server/scenarios { CommandResult, read_file_bytes, run_command }
+import ./obstacles
 import ./prints { Print }
 
 // Runs a test's commands on a machine where the file "scene" has this text.
@@ -110,14 +111,12 @@ fn saved(name: Str) -> Print {
 }
 
 test "a route shows in its period's picture even if it's gone by the end" with scenarios {
-  with_scene(
-    two_routes.replace("period old 600 red\nperiod new 600 blue", "period both 1200 red"),
-    () => {
-      expect run_command("scene out").exit_code == 0
-      expect red_and_blue("period-1", 14, 22) is (8..=160, 0)
-      expect red_and_blue("period-1", 58, 66) is (8..=160, 0)
-    },
-  )
+  one_period = two_routes.replace("old 600 red\nperiod new 600 blue", "both 1200 red")
+  with_scene(one_period, () => {
+    expect run_command("scene out").exit_code == 0
+    expect red_and_blue("period-1", 14, 22) is (8..=160, 0)
+    expect red_and_blue("period-1", 58, 66) is (8..=160, 0)
+  })
 }
 
 // Each puddle stands for just one period, and the last stands for none of them.
@@ -188,5 +187,34 @@ test "each picture and report is of its own steps, however long the periods are"
 
     expect saved("all") == Print.read(picture.ppm(colony, 81 + second + third, whole, zoom))
     expect outcome == CommandResult { stdout: reports }
+  })
+}
+
+test "no trail marks a stone, or water that stood throughout" (seed: u16) with scenarios {
+  text = """
+    size 40 20
+    seed {seed}
+    nest 5 10 2
+    patch oak 35 10 2 9000
+    stone 14 6 3
+    puddle 22 11 5 from 250
+    period dry 250
+    period wet 250
+    """
+  with_scene("{text}\nants 0", () => {
+    expect run_command("scene out").exit_code == 0
+    empty = saved("period-2")
+    scenarios.write_file("scene", "{text}\nants 150")
+    expect run_command("scene out").exit_code == 0
+    busy = saved("period-2")
+    var marked = 0
+    for y, row in obstacles.mask_at(scene_file.parse(text), 250) {
+      for x, is_blocked in row {
+        if is_blocked { expect busy.at(x, y) == empty.at(x, y) }
+        marked += Int(busy.at(x, y) != empty.at(x, y))
+      }
+    }
+
+    expect marked > 100
   })
 }

@@ -1,3 +1,8 @@
+import colors
+import ./exposure { Exposure }
+import ./geometry { Pixel }
+import ./ground { saturated }
+import ./prints { Print }
 import ./scene_file
 
 const still_life = """
@@ -39,4 +44,62 @@ test "a bare patch has lost its green" {
   bare = still_life.replace("8 5", "8 0")
   green = [25, 26, 34, 35].map(x => color_at(x, 0, 1).1 - color_at(x, 0, 1, bare).1)
   expect green.sum() > 100
+}
+
+// The colony after one step in a scene with no ants, whose nest is in the top left corner.
+fn still_colony(lines: Str) -> Colony {
+  var colony = Colony.new(scene_file.parse("size 24 18\nants 0\nnest 0 0 1\nperiod all 1\n{lines}"))
+  colony.advance()
+  colony
+}
+
+// The picture of a film that saw just one pixel, soaked with scent.
+fn print_of_scent(colony: Colony, at: Pixel, tint: colors.Color, zoom: Zoom) -> Print {
+  var ground = copy colony.ground
+  ground.lay(at, saturated)
+  var exposure = Exposure.new(ground.size), film = Film.new(ground.size)
+  exposure.glimpse(ground)
+  film.add(exposure, tint)
+  Print.read(ppm(colony, 1, film, zoom))
+}
+
+fn print_without_trails(colony: Colony, zoom: Zoom) -> Print {
+  Print.read(ppm(colony, 1, Film.new(colony.scene.size), zoom))
+}
+
+// Whether the center of a row or column of the picture is less than a pixel of the grid from the
+// center of one of the grid's.
+fn is_beside(in_picture: Int, on_grid: Int, zoom: Int) -> Bool {
+  (2 * in_picture + 1 - (2 * on_grid + 1) * zoom).abs() < 2 * zoom
+}
+
+test "scent is painted just where it lay, at any zoom and out to the border" {
+  zoom: Zoom = each(1, 2, 3, 4)
+  (x, y) = each((9, 5), (23, 0), (0, 17), (23, 17))
+  colony = still_colony("")
+  lit = print_of_scent(colony, Pixel { x, y }, colors.rgb(255, 255, 255), zoom)
+  bare = print_without_trails(colony, zoom)
+  expect (lit.width, lit.height) == (24 * zoom, 18 * zoom)
+  for row in 0..lit.height {
+    for column in 0..lit.width {
+      is_lit = lit.at(column, row) != bare.at(column, row)
+      expect is_lit == (is_beside(column, x, zoom) and is_beside(row, y, zoom))
+    }
+  }
+}
+
+test "the strongest trail has its period's color, to within a hundredth" (r: u8, g: u8, b: u8) {
+  dot = print_of_scent(still_colony(""), Pixel { x: 9, y: 5 }, colors.rgb(r, g, b), zoom: 1)
+    .at(9, 5)
+  expect (dot.r - r).abs() <= 2 and (dot.g - g).abs() <= 2 and (dot.b - b).abs() <= 2
+}
+
+test "a zoomed picture shows the same things in the same places" {
+  colony = still_colony("stone 6 11 4\npuddle 18 11 4 from 0\npatch oak 13 3 3 5")
+  trail = Pixel { x: 21, y: 2 }
+  small = print_of_scent(colony, trail, colors.rgb(255, 0, 0), zoom: 1)
+  large = print_of_scent(colony, trail, colors.rgb(255, 0, 0), zoom: 3)
+  for (x, y) in [(6, 11), (8, 13), (18, 11), (16, 9), (21, 2), (22, 2), (12, 17), (23, 17)] {
+    expect large.at(3 * x + 1, 3 * y + 1) == small.at(x, y)
+  }
 }
