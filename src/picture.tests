@@ -103,3 +103,66 @@ test "a zoomed picture shows the same things in the same places" {
     expect large.at(3 * x + 1, 3 * y + 1) == small.at(x, y)
   }
 }
+
+type Column = Int where 10 <= it < 24
+type Row = Int where 0 <= it < 18
+type Radius = Int where 1 <= it <= 7
+
+// How many of this pixel and the eight around it are blocked.
+fn blocked_around(colony: Colony, x: Int, y: Int) -> Int {
+  rows = colony.ground.blocked[max(y - 1, 0)..].first_items(min(y, 1) + 2)
+  rows.sum(row => row[max(x - 1, 0)..].first_items(min(x, 1) + 2).count(is_blocked => is_blocked))
+}
+
+test "a stone or a puddle is painted on all the ground that it blocks, and at most a pixel more" (
+  x: Column,
+  y: Row,
+  radius: Radius,
+) {
+  zoom: Zoom = each(1, 2, 3)
+  colony = still_colony(each("stone {x} {y} {radius}", "puddle {x} {y} {radius} from 0"))
+  (print, bare) = (print_without_trails(colony, zoom), print_without_trails(still_colony(""), zoom))
+  for row in 0..print.height {
+    for column in 0..print.width {
+      is_painted = print.at(column, row) != bare.at(column, row)
+      is_central = 2 * (column % zoom) + 1 == zoom and 2 * (row % zoom) + 1 == zoom
+      if is_central and colony.ground.blocked[row / zoom][column / zoom] { expect is_painted }
+      blocked = blocked_around(colony, column / zoom, row / zoom)
+      if blocked == 0 or blocked == 9 { expect is_painted == (blocked == 9) }
+    }
+  }
+}
+
+// The sum of the green in the columns `left..right`.
+fn green_in(print: Print, left: Int, right: Int) -> Int {
+  var green = 0
+  for y in 0..print.height {
+    for x in left..right { green += print.at(x, y).g }
+  }
+
+  green
+}
+
+// The oak has so many pieces that it never looks any smaller.
+const two_patches = """
+  size 110 20
+  ants 60
+  nest 55 10 2
+  patch oak 10 10 7 4000000000
+  patch ash 100 10 7 100
+  period all 1
+  """
+
+test "each patch is cut back as its own pieces are taken" {
+  var colony = Colony.new(scene_file.parse(two_patches))
+  var oak = List<Int>(), ash = List<Int>()
+  for pieces_left in [100, 50, 0] {
+    colony.advance()
+    while colony.harvest.at_patch[1] > pieces_left and colony.step < 2000 { colony.advance() }
+    print = print_without_trails(colony, zoom: 1)
+    oak.push(green_in(print, 0, 20))
+    ash.push(green_in(print, 90, 110))
+  }
+
+  expect oak[0] == oak[1] == oak[2] and ash[0] > ash[1] > ash[2]
+}

@@ -1,0 +1,57 @@
+import shading { black, white }
+import ./geometry { Pixel }
+
+type Kind = stone | water | nest | leaves
+
+// How much of what's under it the thing hides at this pixel, from 0 to 1.
+fn hidden_by(kind: Kind, area: Disc, pixel: Pixel) -> F32 {
+  spot = Spot { point: pixel.point(), width: 1 }
+  over = [black, white].map(under => match kind {
+    :stone => stone(under, spot, area)
+    :water => water(under, spot, area, presence: 1)
+    :nest => nest(under, spot, area)
+    :leaves => leaves(under, spot, area, left: 1)
+  })
+
+  1 - (over[1].g - over[0].g)
+}
+
+// The pixels of a square that reaches well past the disc, thinned out if it's large.
+fn pixels_around(area: Disc) -> List<Pixel> {
+  reach = 2 * area.radius + 3
+  stride = reach.ceil_div(40)
+  var pixels = List<Pixel>()
+  for y in area.y - reach..=area.y + reach by stride {
+    for x in area.x - reach..=area.x + reach by stride { pixels.push(Pixel { x, y }) }
+  }
+
+  pixels
+}
+
+test "the edge of a stone or of water is the edge of the ground that it blocks" (area: Disc) {
+  kind = each(Kind.stone, Kind.water)
+  for pixel in pixels_around(area) {
+    // An edge is blended over one pixel, so it's where half is hidden, give or take rounding.
+    hidden = hidden_by(kind, area, pixel)
+    if obstacles.covers(area, pixel) { expect hidden > 0.49 } else { expect hidden < 0.51 }
+  }
+}
+
+test "nothing is painted past its extent, where the picture would cut it off" (area: Disc) {
+  kind = each(Kind.all)
+  for pixel in pixels_around(area) {
+    if (pixel.point() - area.center().point()).length() > extent(area) {
+      expect hidden_by(kind, area, pixel) == 0
+    }
+  }
+}
+
+test "the nest is painted over its circle, and neither it nor a patch much past it" (area: Disc) {
+  radius = F32(area.radius)
+  for pixel in pixels_around(area) {
+    distance = (pixel.point() - area.center().point()).length()
+    if area.covers(pixel) { expect hidden_by(:nest, area, pixel) > 0.49 }
+    if distance > 1.15 * radius + 1 { expect hidden_by(:nest, area, pixel) == 0 }
+    if distance > 1.3 * radius + 1 { expect hidden_by(:leaves, area, pixel) == 0 }
+  }
+}
