@@ -5,7 +5,7 @@ import ./errand { Errand, Situation }
 import ./geometry { Pixel }
 import ./ground { Ground, footprint, lingering_scent, saturated, scent_beside }
 import ./harvest { Harvest, is_moved_by_ants, one_more_move }
-import ./obstacles { is_blocked }
+import ./obstacles { is_blocked, is_on_soil }
 import ./scene { Scene }
 
 pub type Worker {
@@ -28,6 +28,8 @@ pub type Colony {
   claim @harvest.pieces == @scene.patches.map(patch => patch.pieces)
   // The ground is blocked just where the scene has a stone, or a puddle that's scheduled for now.
   claim every pixel: Pixel { @ground.is_open(pixel) == is_free(@scene, @step, pixel) }
+  // No ant is ever on a stone or outside the picture.
+  claim every worker in @workers { is_on_soil(@scene, worker.at) }
 
 // Whether the pixel is in the picture, and has no stone or standing water during this step.
 pub spec fn is_free(scene: Scene, step: Int, pixel: Pixel) -> Bool {
@@ -62,6 +64,7 @@ pub spec fn footprints_on(pixel: Pixel, workers: [Worker], loads: [Size?]) -> In
 }
 
 pub fn Colony.new(scene: Scene) -> Colony {
+  proved require is_on_soil(scene, scene.nest.center())
   claim result.scene == scene and result.step == -1
   claim every worker in result.workers { worker.at == scene.nest.center() }
   claim every pixel: Pixel { result.ground.scent_at(pixel) == 0 }

@@ -5,6 +5,7 @@ import system
 import ./colony { Colony, is_free }
 import ./exposure { Exposure, Film }
 import ./geometry { Pixel }
+import ./obstacles { is_on_soil }
 import ./picture { Zoom }
 import ./report
 import ./scene { Period, Scene }
@@ -65,6 +66,8 @@ spec fn steps_in_first(scene: Scene, count: Int) -> Int {
 }
 
 fn run(scene: Scene, folder: Path, zoom: Zoom) {
+  proved require is_on_soil(scene, scene.nest.center())
+
   // Each period is reported on, in order, as its last step ends.
   claim if succeeds { report.describe.calls.size == scene.periods.size }
   claim before report.describe(colony, number, period) {

@@ -1,6 +1,5 @@
 // These tests run the real main on a simulated machine.
 import server/scenarios { CommandResult, read_file_bytes, run_command }
-import ./obstacles
 import ./prints { Print }
 
 // Runs a test's commands on a machine where the file "scene" has this text.

@@ -35,6 +35,11 @@ pub spec fn is_blocked(scene: Scene, step: Int, pixel: Pixel) -> Bool {
     or scene.puddles.any(puddle => is_scheduled(puddle, step) and covers(puddle.area, pixel))
 }
 
+// Whether the pixel is in the picture and off every stone. It may be under water.
+pub spec fn is_on_soil(scene: Scene, pixel: Pixel) -> Bool {
+  scene.size.contains(pixel) and not scene.stones.any(stone => covers(stone, pixel))
+}
+
 pub spec fn is_scheduled(puddle: Puddle, step: Int) -> Bool {
   puddle.appears <= step and not (puddle.dries is some(dries) and dries <= step)
 }

@@ -1,7 +1,7 @@
 // Reads a scene from its text, which has a line for each thing. README.md gives the format.
 import colors { Color }
 import ./geometry { Coordinate, Disc, Extent, Length }
-import ./obstacles
+import ./obstacles { is_on_soil }
 import ./scene { Count, Patch, Period, Positive, Puddle, Scene, Strength }
 
 // `line` is none if the mistake is in the scene as a whole.
@@ -48,6 +48,8 @@ type Draft {
 }
 
 pub fn parse(text: Str) -> Scene {
+  claim if succeeds { is_on_soil(result, result.nest.center()) }
+
   var draft = Draft {}
   for index, line in text.trim_prefix("\u{feff}").lines() {
     (content, _) = line.cut_text("//")
