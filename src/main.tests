@@ -14,6 +14,13 @@ test "a mistake in the scene exits with 1, and says where it is" with scenarios 
   })
 }
 
+test "a mistake in the whole scene names no line" with scenarios {
+  with_scene("nest 5 5 2", () => {
+    expect run_command("scene out")
+      == CommandResult { exit_code: 1, stderr: "trails: scene: there's no 'period' line\n" }
+  })
+}
+
 test "a scene that can't be read exits with 2" with scenarios {
   with_scene("", () => {
     expect run_command("x out")
@@ -51,6 +58,27 @@ test "a folder that can't be made exits with 3, before any work is done" with sc
   with_scene(quiet_scene, () => {
     outcome = run_command("scene scene/out")
     expect (outcome.exit_code, outcome.stdout) == (3, "")
+  })
+}
+
+test "a picture that can't be saved exits with 3" with scenarios {
+  with_scene(quiet_scene, () => {
+    name = each("period-1", "period-2", "all")
+    scenarios.write_file("out/{name}.ppm/in-the-way", "")
+    outcome = run_command("scene out")
+    expect outcome.exit_code == 3 and outcome.stderr.contains("{name}.ppm")
+  })
+}
+
+test "a run replaces its own pictures, and leaves an earlier run's others" with scenarios {
+  with_scene(quiet_scene, () => {
+    for name in ["period-1", "period-3", "all"] {
+      scenarios.write_file("out/{name}.ppm", "earlier")
+    }
+
+    expect run_command("scene out").exit_code == 0
+    expect saved("period-1").width == 8 and saved("all").width == 8
+    expect scenarios.read_file("out/period-3.ppm") == "earlier"
   })
 }
 

@@ -44,6 +44,12 @@ test "reads every kind of line" {
 test "a nest and a period are enough" {
   parsed = parse(smallest)
   expect (parsed.size, parsed.seed, parsed.ants) == (Extent { width: 900, height: 600 }, 1, 8000)
+  expect parsed.strong == 5
+}
+
+test "periods that name no color take six different ones in turn" {
+  tints = parse(smallest + "period more 1\n".repeat(11)).periods.map(period => period.tint.rgba)
+  expect Set.of(tints).size == 6 and tints[6..] == tints[..6]
 }
 
 test "reads a file from a Windows editor" {
