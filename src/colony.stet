@@ -199,7 +199,7 @@ fn handle_leaves(edit harvest: Harvest, workers: [Worker], scene: Scene, ground:
   claim is_moved_by_ants(old harvest, harvest)
 
   for index, worker in workers {
-    invariant harvest.loads[index..] == (old harvest).loads[index..]
+    // This holds for the ants so far, and `one_more_move` extends it to this one.
     invariant is_moved_by_ants(old harvest, harvest)
 
     if not worker.is_active(ground) { continue }

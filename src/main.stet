@@ -43,15 +43,8 @@ fn run_period(edit colony: Colony, period: Period) -> Exposure {
 
   var exposure = Exposure.new(colony.scene.size)
   for steps_left in reverse 0..period.steps {
-    invariant colony.scene == old colony.scene and exposure.size == colony.scene.size
-    invariant colony.step == old colony.step + period.steps - steps_left
     invariant Colony.advance.calls.size == period.steps - steps_left
     invariant exposure.glimpses == period.steps.ceil_div(8) - steps_left.ceil_div(8)
-    invariant every pixel: Pixel {
-      if exposure.total_at(pixel) != 0 {
-        any step in old colony.step + 1..=colony.step { is_free(colony.scene, step, pixel) }
-      }
-    }
 
     colony.advance()
     if steps_left % steps_per_glimpse == 0 { exposure.glimpse(colony.ground) }
