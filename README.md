@@ -49,19 +49,33 @@ steps on a grid of 3000 by 2000.
 Proved, for every scene and every step that finishes:
 
 - The ground is blocked just where there's a stone, or a puddle that's scheduled for that step. Each
-  covers at least the circle that you gave it.
-- An ant stays put or moves to a neighboring pixel, and never moves from, onto or across the corner
-  of a blocked one.
+  covers at least the circle that you gave it. That it swells at most a quarter more is only tested.
+- No ant is ever on a stone or outside the picture. An ant stays put or moves to a neighboring
+  pixel, and never moves from, onto or across the corner of a blocked one. That ants move at all,
+  find leaves, get around obstacles and can't smell through a wall is only tested.
 - A blocked pixel has no scent, and scent appears only under an ant or beside a pixel that had some.
-- Each patch's pieces at the patch, carried and in the nest add up to what it began with. An ant
-  only gets a piece at that piece's patch, and only parts with it in the nest.
-- A patch is found to be linked if, and only if, a chain of strongly scented pixels that share sides
-  runs from it to the nest.
+  In each step the scent spreads and fades once, and then each ant that has come out, and isn't
+  under water, lays one footprint, or two with a leaf, up to what a pixel can hold. How fast scent
+  fades, and when ants come out, is only tested.
+- Each patch's pieces at the patch, carried and in the nest add up to what it began with. A piece
+  only leaves its patch with an ant that's there, and only gets into the nest by an ant that carried
+  it there. An ant under water keeps its piece.
+- Each period is reported on as its last step ends. A patch is found to be linked if, and only if, a
+  chain of strongly scented pixels that share sides runs from it to the nest. The length that's
+  found is that of such a chain, and the three counts are that patch's own. That the chain is a
+  shortest one, and putting all this into words, is only tested, against a plain search.
+- A period's exposure takes a look at the period's last step and at every eighth one before it, back
+  to its start. It holds no scent where a stone or water stood for the whole period. Each period's
+  picture is painted for that period's steps, and the last picture for them all.
 
-Only tested: reading the scene, the wording of the report, that the chain whose length it gives is a
-shortest one, that ants find leaves and get around obstacles, that they can't smell through a wall,
-how far an outline swells past its circle, the pictures and their tints, and that a scene gives the
-same result on any number of cores. That the program never panics isn't proved: arithmetic and
+The proofs stop before the painting. Tests check which exposure and tint go into which file, that
+trails are painted where the scent lay at zooms up to 4, that stones and water are painted on the
+ground that they block to within a pixel, that a puddle shows only in pictures of when it stood, and
+that each patch is cut back as its own pieces go. Nothing checks the textures, or that the trails
+look like veins.
+
+Also only tested: that the scene is read as you wrote it, the exit codes, and that a scene gives the
+same result on one core as on several. That the program never panics isn't proved: arithmetic and
 indexes are checked at run time.
 
 ## The code
@@ -69,3 +83,5 @@ indexes are checked at run time.
 `src/colony.stet` takes one step of the simulation and has the main claims. It uses `obstacles`,
 `ground` (scent) and `harvest` (leaf pieces), and each ant's `errand` (its goal) and `ant` (its
 steering). `links` and `report` make the report, and `exposure`, `scenery` and `picture` the pictures.
+The tests share three helpers: `sketches` draws a ground, `prints` reads a picture back, and
+`plain_links` is the plain search.
