@@ -205,3 +205,16 @@ test "a ledger of what each ant picks up and puts down agrees with the counts" (
 
   expect in_nest.sum() > 0
 }
+
+test "a flooded patch beside the nest doesn't keep the ants from a dry one" {
+  var colony = colony_in("""
+    size 100 40
+    ants 60
+    nest 30 20 3
+    patch fern 12 20 4 50
+    patch oak 90 20 4 30
+    puddle 12 20 6 from 0
+    """)
+  colony.run(1200)
+  expect colony.harvest.in_nest == [0, 30]
+}
