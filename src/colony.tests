@@ -6,6 +6,11 @@ fn Colony.run(edit self, steps: Int) {
   for _ in 0..steps { @advance() }
 }
 
+// Runs until that many pieces are in the nest, or the last step has been taken.
+fn Colony.run_until_home(edit self, pieces: Int, last_step: Int) {
+  while @harvest.in_nest.sum(count => Int(count)) < pieces and @step < last_step { @advance() }
+}
+
 fn Colony.has_scent_right_of(self, x: Size) -> Bool {
   @ground.scent.any(row => row[x..].any(scent => scent > 0))
 }
@@ -217,4 +222,43 @@ test "a flooded patch beside the nest doesn't keep the ants from a dry one" {
     """)
   colony.run(1200)
   expect colony.harvest.in_nest == [0, 30]
+}
+
+type Barrier = stone | puddle | wall | stream | moat
+
+// The lines that put a patch of radius 2, in one of the first eight columns, out of reach.
+fn barrier_lines(barrier: Barrier, x: Int, y: Int) -> Text {
+  lines: List<Text> = match barrier {
+    :stone => ["stone {x} {y} 3"]
+    :puddle => ["puddle {x} {y} 3 from 0"]
+    :wall => List.filled_by(8, row => "stone 16 {3 * row} 2")
+    :stream => List.filled_by(8, row => "puddle 16 {3 * row} 2 from 0")
+    :moat => [(-7, 0), (7, 0), (0, -7), (0, 7)].map(
+      ((across, down)) => "puddle {x + across} {y + down} 5 from 0"
+    )
+  }
+
+  lines.join("\n")
+}
+
+test "leaves that are out of reach never keep the ants from those that aren't" (
+  barrier: Barrier,
+  column: Place,
+  y: Place,
+  is_listed_first: Bool,
+  seed: u16,
+) {
+  x = column / 2
+  (fern, oak) = ("patch fern {x} {y} 2 50", "patch oak 70 10 3 20")
+  patches = if is_listed_first { "{fern}\n{oak}" } else { "{oak}\n{fern}" }
+  var colony = colony_in("""
+    size 80 20
+    ants 40
+    seed {seed}
+    nest 24 10 2
+    {patches}
+    {barrier_lines(barrier, x, y)}
+    """)
+  colony.run_until_home(pieces: 20, last_step: 1500)
+  expect colony.harvest.in_nest == if is_listed_first { [0, 20] } else { [20, 0] }
 }
