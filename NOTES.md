@@ -27,9 +27,9 @@
 - The centers of the nest and the patches have to be in the picture, and no stone may cover the
   nest's. A puddle may, and the ants there wait for it to dry.
 - Ants can't leave the picture. They first come out over the first 500 steps.
-- A scout sees leaves from 25 pixels outside their circle, even past a stone or water, and makes for
-  the first such patch in the scene. So a patch that's in sight of the nest draws nearly every ant
-  until it's bare.
+- A scout sees leaves from 25 pixels outside their circle, unless a stone or water covers them or
+  lies in between, and makes for the first such patch in the scene. So a patch that's in sight of
+  the nest draws nearly every ant until it's bare.
 - Rising water washes away the scent under it. Scent that spreads onto an obstacle is lost.
 - Scent takes about 90 steps to fade by half, so an abandoned route shows faintly in the next
   period's picture.

@@ -146,8 +146,8 @@ fn walk(
   }
 
   workers.parallel_each((index, edit worker) => {
-    load = harvest.loads[index]
-    worker.think(Situation { scene, step, at: worker.at, load, pieces_left: harvest.at_patch })
+    (at, load) = (worker.at, harvest.loads[index])
+    worker.think(Situation { scene, ground, step, at, load, pieces_left: harvest.at_patch })
     if worker.is_active(ground) { worker.take_step(ground, soil) }
   })
 }

@@ -1,6 +1,7 @@
 // What an ant is out to do: scout, fetch from a patch that it knows, or go home.
 import random { Rng }
 import ./geometry { Disc, Pixel }
+import ./ground { Ground }
 import ./scene { Count, Scene }
 
 // Ants first come out over this many steps, so that they don't travel as one wave.
@@ -12,6 +13,9 @@ const loyalty = 0.75
 // A scout turns back when it's this close to the spot that it set out for.
 const close_enough = 6
 
+// A scout sees leaves from this far outside their circle.
+const sight = 25
+
 // Each `gives_up` is the step at which the ant turns for home, wherever it is.
 pub type Errand =
   | resting(until: Int)
@@ -22,6 +26,7 @@ pub type Errand =
 // What an ant knows as it thinks about its errand.
 pub data Situation {
   scene: read Scene,
+  ground: read Ground,
   step: Int,
   at: Pixel,
   load: Size?,           // the patch whose piece it carries
@@ -76,14 +81,17 @@ fn fetch(now: Situation, patch: Size) -> Errand {
 
 fn patch_in_sight(now: Situation) -> Size? {
   for index, patch in now.scene.patches {
-    if is_in_sight(patch.area, now.at) and now.pieces_left[index] > 0 { return index }
+    if now.pieces_left[index] > 0 and is_in_sight(patch.area, now.at, now.ground) { return index }
   }
 
   none
 }
 
-fn is_in_sight(area: Disc, from: Pixel) -> Bool {
-  (area.center().point() - from.point()).length_squared() <= F32((area.radius + 25).pow(2))
+// Stones and water hide leaves. A patch that's out of reach never runs out, so if it could be seen,
+// it would turn every passing scout aside for good.
+fn is_in_sight(area: Disc, from: Pixel, ground: Ground) -> Bool {
+  (area.center().point() - from.point()).length_squared() <= F32((area.radius + sight).pow(2))
+    and ground.has_straight_way(from, area)
 }
 
 fn rough_distance(from: Pixel, to: Pixel) -> Int { (to.x - from.x).abs() + (to.y - from.y).abs() }

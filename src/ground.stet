@@ -1,5 +1,5 @@
 // The pixel grid: where it's blocked, and the scent that lies on it.
-import ./geometry { Extent, Pixel }
+import ./geometry { Disc, Extent, Pixel }
 import ./obstacles { Mask, fits }
 
 // The scent that an ant with no load lays in one step.
@@ -65,6 +65,25 @@ pub fn Ground.is_clear(self, from: Pixel, to: Pixel) -> Bool {
   }
 
   true
+}
+
+// Whether a straight walk toward the disc's center gets into the disc before anything blocks it.
+pub fn Ground.has_straight_way(self, from: Pixel, area: Disc) -> Bool {
+  claim if result {
+    any pixel: Pixel { area.covers(pixel) and @is_open(pixel) }
+  }
+
+  (across, down) = (area.x - from.x, area.y - from.y)
+  steps = max(across.abs(), down.abs())
+  var at = from, step = 0
+  while not area.covers(at) {
+    step += 1
+    next = Pixel { x: from.x + across * step / steps, y: from.y + down * step / steps }
+    if not @is_clear(at, next) { return false }
+    at = next
+  }
+
+  @is_open(at)
 }
 
 // Replaces the obstacles. Rising water washes away the scent under it.

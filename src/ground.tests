@@ -49,3 +49,23 @@ test "the way isn't clear past a corner, across a wall or off the picture" {
   expect not ground.is_clear(Pixel { x: 1, y: 0 }, Pixel { x: 3, y: 0 })
   expect not ground.is_clear(Pixel { x: 0, y: 0 }, Pixel { x: -1, y: 0 })
 }
+
+test "a straight way has to be open as far as the disc's rim, and can't cut a corner" {
+  (rows, expected) = each(
+    ([".....", ".....", ".....", ".....", "....."], true),
+    ([".....", ".....", ".....", ".....", "....#"], true),
+    (["..#..", "...#.", "#....", ".#...", "....."], true),
+    ([".....", ".....", ".....", "...#.", "....."], false),
+    ([".....", "..#..", ".#...", ".....", "....."], false),
+    (["#....", ".....", ".....", ".....", "....."], false),
+  )
+  area = Disc { x: 4, y: 4, radius: 2 }
+  expect sketched_ground(rows).has_straight_way(Pixel { x: 0, y: 0 }, area) == expected
+}
+
+test "open ground has a straight way from every pixel, and flooded ground has none" {
+  (row, expected) = each((".......", true), ("#######", false))
+  ground = sketched_ground(List.filled(7, row))
+  from = Pixel { x: each(0..7), y: each(0..7) }
+  expect ground.has_straight_way(from, Disc { x: 3, y: 2, radius: 1 }) == expected
+}
