@@ -262,3 +262,16 @@ test "leaves that are out of reach never keep the ants from those that aren't" (
   colony.run_until_home(pieces: 20, last_step: 1500)
   expect colony.harvest.in_nest == if is_listed_first { [0, 20] } else { [20, 0] }
 }
+
+test "ants don't go on circling a stone after the puddle that touched it has dried" {
+  var colony = colony_in("""
+    size 80 36
+    ants 60
+    nest 10 18 2
+    patch oak 72 18 3 60
+    stone 32 18 8
+    puddle 16 18 9 from 200 to 700
+    """)
+  colony.run_until_home(pieces: 60, last_step: 2500)
+  expect colony.harvest.in_nest == [60]
+}
