@@ -275,3 +275,27 @@ test "ants don't go on circling a stone after the puddle that touched it has dri
   colony.run_until_home(pieces: 60, last_step: 2500)
   expect colony.harvest.in_nest == [60]
 }
+
+data Lump { x: Place, y: Place, radius: Radius }
+
+// The stones leave a way along the top and the bottom. The puddle floods the nest.
+test "wherever the stones lie, every piece gets home once the water has dried" (
+  stones: [Lump; 3],
+  puddle: Lump,
+  delay: Delay,
+  seed: u16,
+) {
+  stone_lines =
+    stones.map(stone => "stone {28 + 2 * stone.x} {15 + stone.y} {4 + stone.radius}").join("\n")
+  var colony = colony_in("""
+    size 80 46
+    ants 40
+    seed {seed}
+    nest 10 22 2
+    patch oak 74 22 3 40
+    puddle {14 + puddle.x / 3} {18 + puddle.y / 2} {11 + puddle.radius} from 200 to {600 + delay}
+    {stone_lines}
+    """)
+  colony.run_until_home(pieces: 40, last_step: 5000)
+  expect colony.harvest.in_nest == [40]
+}
