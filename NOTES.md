@@ -30,6 +30,8 @@
 - A scout sees leaves from 25 pixels outside their circle, unless a stone or water covers them or
   lies in between, and makes for the first such patch in the scene. So a patch that's in sight of
   the nest draws nearly every ant until it's bare.
+- An ant in a dead end follows the obstacle's edge, and leaves it after two laps that brought it no
+  closer. So a trail may ring a stone for a while, or a puddle for as long as it covers the nest.
 - Rising water washes away the scent under it. Scent that spreads onto an obstacle is lost.
 - Scent takes about 90 steps to fade by half, so an abandoned route shows faintly in the next
   period's picture.

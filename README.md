@@ -15,9 +15,9 @@ blend their colors. `--zoom 4` paints the same trails four times as wide and hig
 it prints a report, with lines like these:
 
     Period 2, flood (steps 2400 to 4799, #2ec4f0)
-      hibiscus: linked by a chain of 803 pixels. Pieces: 18097 at the patch, 505 carried, 1398 in the nest.
+      hibiscus: linked by a chain of 814 pixels. Pieces: 18397 at the patch, 528 carried, 1075 in the nest.
       mango: not linked. Pieces: 0 at the patch, 0 carried, 1500 in the nest.
-      Waiting for the water to dry: 663 ants.
+      Waiting for the water to dry: 681 ants.
 
 It exits with 1 for a mistake in the scene, 2 for a wrong command line or a scene that can't be
 read, and 3 if a picture or the report can't be written.

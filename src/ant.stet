@@ -3,6 +3,7 @@
 //
 // An ant has a rough sense of where its goal lies, but prefers scent and easy going to the straight
 // line. Ants with nearby goals therefore share a path for as long as it serves, and trails branch.
+import math { tau }
 import random { Rng }
 import shading { Vec2, direction, exp, noise, vec2 }
 import ./geometry { Extent, Pixel }
@@ -37,6 +38,10 @@ const progress: F32 = 2  // in pixels
 const edge_turn: F32 = 0.2
 const edge_search_steps = 40
 
+// An edge may never lead any closer, if the ant has strayed to another obstacle or the water that
+// it set out along has dried. So it also leaves an edge once it has turned this far, in radians.
+const edge_turn_limit: F32 = 2 * tau
+
 // How easy each pixel is to walk on, by row. Uneven soil makes trails wander like veins.
 pub type Soil = List<List<F32>>
 
@@ -63,7 +68,12 @@ pub type Ant {
   way: Way = :free(0),
 }
 
-type Way = free(steps_since_progress: Int) | along_edge(steps_since_bump: Int)
+type Way = free(steps_since_progress: Int) | along_edge(steps_since_bump: Int, turned: F32)
+
+fn Way.leads_nowhere(self) -> Bool {
+  self is :along_edge(steps, turned)
+    and (steps == edge_search_steps or turned.abs() > edge_turn_limit)
+}
 
 pub fn Ant.new(take rng: Rng) -> Ant {
   (keenness, side) = rng.float32_pair()
@@ -88,17 +98,15 @@ fn Ant.distance_to_goal(self, at: Pixel) -> F32 { (@goal - at.point()).length() 
 pub fn Ant.choose_step(edit self, at: Pixel, ground: Ground, soil: Soil) -> Pixel {
   claim -1 <= result.x - at.x <= 1 and -1 <= result.y - at.y <= 1
 
-  if @distance_to_goal(at) <= @closest - progress or @way == :along_edge(edge_search_steps) {
-    @start_afresh(at)
-  }
+  if @distance_to_goal(at) <= @closest - progress or @way.leads_nowhere() { @start_afresh(at) }
 
   match @way {
     :free(steps) => {
       @way = :free(steps + 1)
       @follow_scent(at, ground, soil)
     }
-    :along_edge(steps) => {
-      @way = :along_edge(steps + 1)
+    :along_edge(steps, turned) => {
+      @way = :along_edge(steps + 1, turned)
       if steps > 0 { @turn(-@side * edge_turn) }
     }
   }
@@ -134,14 +142,14 @@ pub fn Ant.bumped(edit self, at: Pixel, is_border: Bool) {
   match @way {
     :free(steps) => if steps > stall_steps and not is_border {
       @closest = @distance_to_goal(at)
-      @way = :along_edge(0)
+      @way = :along_edge(0, 0)
     }
     // There's no way around on this side, so it will try the other.
-    :along_edge(_) if is_border => {
+    :along_edge(_, _) if is_border => {
       @side = -@side
       @start_afresh(at)
     }
-    :along_edge(_) => @way = :along_edge(0)
+    :along_edge(_, turned) => @way = :along_edge(0, turned)
   }
 
   @turn(@side * bump_turn)
@@ -160,6 +168,7 @@ fn Ant.sniff(self, at: Pixel, feeler: Vec2, bearing: Vec2, ground: Ground, soil:
 
 fn Ant.turn(edit self, angle: F32) {
   @heading = rotate(@heading, direction(angle)).normalize() else panic("a heading has length 1")
+  if @way is :along_edge(steps, turned) { @way = :along_edge(steps, turned + angle) }
 }
 
 // From -1 to 1, and positive if `wanted` is clockwise from `heading`.
