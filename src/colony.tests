@@ -299,3 +299,15 @@ test "wherever the stones lie, every piece gets home once the water has dried" (
   colony.run_until_home(pieces: 40, last_step: 5000)
   expect colony.harvest.in_nest == [40]
 }
+
+test "ants don't stick at the picture's border beside a small nest" {
+  var colony = colony_in("""
+    size 40 16
+    ants 60
+    nest 10 0 3
+    patch oak 34 8 2 100
+    puddle 10 0 4 from 200 to 600
+    """)
+  colony.run_until_home(pieces: 100, last_step: 2500)
+  expect colony.harvest.in_nest == [100]
+}
