@@ -311,3 +311,32 @@ test "ants don't stick at the picture's border beside a small nest" {
   colony.run_until_home(pieces: 100, last_step: 2500)
   expect colony.harvest.in_nest == [100]
 }
+
+type Border = top | bottom | left | right
+
+// While the nest is flooded, the ants crowd along the border on each side of it.
+test "every piece gets home to a nest that's anywhere on the picture's border" (
+  border: Border,
+  along: Place,
+  radius: Radius,
+  margin: Radius,
+  seed: u16,
+) {
+  (x, y) = match border {
+    :top => (2 * along, 0)
+    :bottom => (2 * along, 30)
+    :left => (0, 2 * along)
+    :right => (30, 2 * along)
+  }
+
+  var colony = colony_in("""
+    size 31 31
+    ants 60
+    seed {seed}
+    nest {x} {y} {radius}
+    patch oak {30 - x} {30 - y} 3 100
+    puddle {x} {y} {radius + margin} from 200 to 600
+    """)
+  colony.run_until_home(pieces: 100, last_step: 2500)
+  expect colony.harvest.in_nest == [100]
+}
