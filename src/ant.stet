@@ -63,7 +63,7 @@ pub type Ant {
   heading: Vec2 = vec2(1, 0),  // of length 1
   goal: Vec2 = Vec2.zero(),
   keenness: F32,     // how much it cares for scent, up to 1
-  side: F32,         // 1 if it turns clockwise when it bumps into something, or else -1
+  side: F32,         // 1 if it turns clockwise when it bumps into an obstacle, or else -1
   closest: F32 = 0,  // its distance from the goal when it last made progress
   way: Way = :free(0),
 }
@@ -152,7 +152,10 @@ pub fn Ant.bumped(edit self, at: Pixel, is_border: Bool) {
     :along_edge(_, turned) => @way = :along_edge(0, turned)
   }
 
-  @turn(@side * bump_turn)
+  // At the border it turns toward its goal. If it turned away, the goal's pull could undo the turn
+  // at every step, and it would never move again.
+  toward_goal: F32 = if @heading.cross(@goal - at.point()) >= 0 { 1 } else { -1 }
+  @turn(bump_turn * if is_border { toward_goal } else { @side })
 }
 
 // How appealing the ground is at the tip of a feeler.
