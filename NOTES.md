@@ -10,6 +10,17 @@
   on the exposure, which also shows trails that have since faded or been flooded.
 - **What is an unbroken chain?** Pixels that share a side. Two that only touch at a corner don't
   count, since a chain could then slip between two stones.
+- **Should a patch beside the nest take the whole colony?** Today one that's in sight of the nest
+  draws nearly every ant until it's bare, so the picture is one short trail. Of two such patches, the
+  one that's listed first gets them all. Scouts could instead pass leaves by some of the time, and
+  choose among those in sight at random, which would thin every scene's trails.
+- **Should a small puddle on the nest's center stop the colony?** All the ants first come out at that
+  one pixel, so if it's wet from the start they all wait, though the rest of the nest is dry. They
+  could come out at any dry part of it instead.
+- **Should a flooded nest or patch look flooded?** Both are painted over the water, so they look dry,
+  and can hide a small puddle. The water could be painted over them instead.
+- **Should a run remove an earlier run's extra pictures?** It replaces those of the same names and
+  removes nothing. So after a scene loses a period, the old last picture stays among the new ones.
 
 ## Rules that must always hold
 1. No ant walks through a stone or standing water.
@@ -28,8 +39,9 @@
   nest's. A puddle may, and the ants there wait for it to dry.
 - Ants can't leave the picture. They first come out over the first 500 steps.
 - A scout sees leaves from 25 pixels outside their circle, unless a stone or water covers them or
-  lies in between, and makes for the first such patch in the scene. So a patch that's in sight of
-  the nest draws nearly every ant until it's bare.
+  lies in between, and makes for the first such patch in the scene.
+- A scout turns back when a detour takes too long, so few find a patch that's at the end of a maze,
+  or nearly walled in.
 - An ant in a dead end follows the obstacle's edge, and leaves it after two laps that brought it no
   closer. So a trail may ring a stone for a while, or a puddle for as long as it covers the nest.
 - Rising water washes away the scent under it. Scent that spreads onto an obstacle is lost.
@@ -41,5 +53,3 @@
 - Periods that name no color take six in turn, so the seventh repeats the first.
 - Patches need different names. Sizes, radii and coordinates go up to 65,535, counts and steps to
   4,294,967,295, and the zoom to 100.
-- A run replaces pictures of the same names, and removes nothing, not even the later periods of an
-  earlier run.

@@ -9,7 +9,7 @@ fades. Each period of the story gets its own color, so old and new routes can be
     out/trails scenes/puddle.txt out/pictures
     out/trails scenes/puddle.txt out/print --zoom 4
 
-That takes about five seconds, and saves a long exposure of each period (`period-1.ppm`,
+That takes 5 to 20 seconds, and saves a long exposure of each period (`period-1.ppm`,
 `period-2.ppm` and so on) and one of them all (`all.ppm`), where routes that several periods shared
 blend their colors. `--zoom 4` paints the same trails four times as wide and high. After each period
 it prints a report, with lines like these:
@@ -41,8 +41,8 @@ least one period. Places are in pixels from the top left, and a name is one word
 | `strong FOOTPRINTS` | How much scent a pixel needs to be part of a link, from 1 to 500. 5 if it's left out |
 
 A footprint is the scent that an ant lays in one step, and an ant with a leaf lays two. A run takes
-about 75 bytes of memory for each pixel. On four cores, 60,000 ants take about a minute for 6,000
-steps on a grid of 3000 by 2000.
+about 75 bytes of memory for each pixel of the grid, and 6 for each pixel of a zoomed picture. On
+four cores, 60,000 ants take about a minute for 6,000 steps on a grid of 3000 by 2000.
 
 ## What's proved, and what's tested
 
@@ -52,7 +52,8 @@ Proved, for every scene and every step that finishes:
   covers at least the circle that you gave it. That it swells at most a quarter more is only tested.
 - No ant is ever on a stone or outside the picture. An ant stays put or moves to a neighboring
   pixel, and never moves from, onto or across the corner of a blocked one. That ants move at all,
-  find leaves, get around obstacles and can't smell through a wall is only tested.
+  find leaves, get around obstacles and home again, and can't smell or see through a wall is only
+  tested.
 - A blocked pixel has no scent, and scent appears only under an ant or beside a pixel that had some.
   In each step the scent spreads and fades once, and then each ant that has come out, and isn't
   under water, lays one footprint, or two with a leaf, up to what a pixel can hold. How fast scent
