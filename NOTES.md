@@ -1,26 +1,12 @@
 # Notes
 
 ## Open questions about the spec
-- **What happens to an ant that a puddle rises over?** It can't walk out without passing through
-  water, and if it drowned, its leaf piece would be nowhere. So it holds still, with its piece, and
-  lays no scent until the puddle dries.
-- **What is a period?** The illustrator names each one and gives its length. Puddles have their own
-  schedule, so one may appear or dry in the middle of a period.
-- **When is a link judged?** On the scent that lies on the ground at the end of each period, and not
-  on the exposure, which also shows trails that have since faded or been flooded.
-- **What is an unbroken chain?** Pixels that share a side. Two that only touch at a corner don't
-  count, since a chain could then slip between two stones.
 - **Should a patch beside the nest take the whole colony?** Today one that's in sight of the nest
   draws nearly every ant until it's bare, so the picture is one short trail. Of two such patches, the
   one that's listed first gets them all. Scouts could instead pass leaves by some of the time, and
   choose among those in sight at random, which would thin every scene's trails.
-- **Should a small puddle on the nest's center stop the colony?** All the ants first come out at that
-  one pixel, so if it's wet from the start they all wait, though the rest of the nest is dry. They
-  could come out at any dry part of it instead.
 - **Should a flooded nest or patch look flooded?** Both are painted over the water, so they look dry,
   and can hide a small puddle. The water could be painted over them instead.
-- **Should a run remove an earlier run's extra pictures?** It replaces those of the same names and
-  removes nothing. So after a scene loses a period, the old last picture stays among the new ones.
 
 ## Rules that must always hold
 1. No ant walks through a stone or standing water.
@@ -36,7 +22,14 @@
 - Stones and puddles are lumpy. They swell up to a quarter past their radius, and may lie partly or
   wholly outside the picture. The nest and the patches count as exact circles.
 - The centers of the nest and the patches have to be in the picture, and no stone may cover the
-  nest's. A puddle may, and the ants there wait for it to dry.
+  nest's.
+- The nest's center is its hole. Water that's on it from the start keeps the colony in until it
+  dries, even if the rest of the nest is dry.
+- An ant that a puddle rises over holds still, with its piece, and lays no scent until it dries.
+- The illustrator names each period and gives its length. Puddles have their own schedule, so one
+  may appear or dry in the middle of a period.
+- A link is judged on the scent that lies on the ground as a period ends, and not on the exposure.
+- The pixels of a chain share sides. Two that only touch at a corner don't count.
 - Ants can't leave the picture. They first come out over the first 500 steps.
 - A scout sees leaves from 25 pixels outside their circle, unless a stone or water covers them or
   lies in between, and makes for the first such patch in the scene.

@@ -19,6 +19,9 @@ it prints a report, with lines like these:
       mango: not linked. Pieces: 0 at the patch, 0 carried, 1500 in the nest.
       Waiting for the water to dry: 681 ants.
 
+A run replaces pictures of the same names, and never removes an earlier run's others. So after a
+scene loses a period, the old last picture stays in the folder.
+
 It exits with 1 for a mistake in the scene, 2 for a wrong command line or a scene that can't be
 read, and 3 if a picture or the report can't be written.
 
