@@ -340,3 +340,16 @@ test "every piece gets home to a nest that's anywhere on the picture's border" (
   colony.run_until_home(pieces: 100, last_step: 2500)
   expect colony.harvest.in_nest == [100]
 }
+
+test "a patch beside the nest doesn't take the whole colony" {
+  var colony = colony_in("""
+    size 100 30
+    ants 60
+    nest 25 15 3
+    patch west 10 15 4 50000
+    patch east 40 15 4 50000
+    patch far 92 15 4 50000
+    """)
+  colony.run(800)
+  expect colony.harvest.in_nest.all(count => count >= 20)
+}

@@ -44,6 +44,30 @@ test "prints a report on each period" with scenarios {
   })
 }
 
+test "the ants strip a far patch as well as two beside the nest" with scenarios {
+  text = """
+    size 120 80
+    ants 60
+    strong 500
+    nest 60 50 4
+    patch west 40 50 6 90
+    patch east 80 50 6 70
+    patch far 60 8 6 30
+    period day 8000
+    """
+  with_scene(text, () => {
+    expect run_command("scene out") == CommandResult {
+      stdout: """
+        Period 1, day (steps 0 to 7999, #ffa62b)
+          west: not linked. Pieces: 0 at the patch, 0 carried, 90 in the nest.
+          east: not linked. Pieces: 0 at the patch, 0 carried, 70 in the nest.
+          far: not linked. Pieces: 0 at the patch, 0 carried, 30 in the nest.
+
+        """,
+    }
+  })
+}
+
 test "saves a picture of each period, and one of them all" with scenarios {
   with_scene(quiet_scene, () => {
     expect run_command("scene book/page").exit_code == 0
