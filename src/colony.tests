@@ -353,3 +353,39 @@ test "a patch beside the nest doesn't take the whole colony" {
   colony.run(800)
   expect colony.harvest.in_nest.all(count => count >= 20)
 }
+
+// The fern never runs out. It may lie on the nest, beside it, on the way to the oak or over the
+// oak.
+test "no patch keeps the ants from another, wherever it lies and is listed" (
+  fern: Lump,
+  is_listed_first: Bool,
+  seed: u16,
+) {
+  fern_line = "patch fern {10 * fern.x} {fern.y} {fern.radius.pow(2)} 4000000000"
+  oak_line = "patch oak 140 8 3 20"
+  patches = if is_listed_first { "{fern_line}\n{oak_line}" } else { "{oak_line}\n{fern_line}" }
+  var colony = colony_in("size 160 16\nants 60\nseed {seed}\nnest 10 8 2\n{patches}")
+  oak = Int(is_listed_first)
+  while colony.harvest.in_nest[oak] < 20 and colony.step < 2000 { colony.advance() }
+  expect colony.harvest.in_nest[oak] == 20
+}
+
+// They're opposite each other across the nest, or on the very same circle.
+test "of two patches that are as easy to reach, each gets at least a third of the other's ants" (
+  offset: Lump,
+  is_stacked: Bool,
+  seed: u16,
+) {
+  side = if is_stacked { 1 } else { -1 }
+  var colony = colony_in("""
+    size 41 41
+    ants 150
+    seed {seed}
+    nest 20 20 3
+    patch oak {20 + offset.x} {20 + offset.y} {2 + offset.radius} 4000000000
+    patch ash {20 + side * offset.x} {20 + side * offset.y} {2 + offset.radius} 4000000000
+    """)
+  colony.run(600)
+  (oak, ash) = (colony.harvest.in_nest[0], colony.harvest.in_nest[1])
+  expect 0 < oak <= 3 * ash and ash <= 3 * oak
+}
