@@ -1,10 +1,6 @@
 # Notes
 
 ## Open questions about the spec
-- **Should a patch beside the nest take the whole colony?** Today one that's in sight of the nest
-  draws nearly every ant until it's bare, so the picture is one short trail. Of two such patches, the
-  one that's listed first gets them all. Scouts could instead pass leaves by some of the time, and
-  choose among those in sight at random, which would thin every scene's trails.
 - **Should a flooded nest or patch look flooded?** Both are painted over the water, so they look dry,
   and can hide a small puddle. The water could be painted over them instead.
 
@@ -17,6 +13,8 @@
 5. A puddle stands for just the steps that I scheduled.
 6. A route has the color of the period in which its scent lay on the ground.
 7. The same scene always gives the same pictures and the same report.
+8. Neither a patch's place in the list nor its nearness to the nest keeps the ants from other leaves
+   on open ground.
 
 ## Other rules
 - Stones and puddles are lumpy. They swell up to a quarter past their radius, and may lie partly or
@@ -32,7 +30,12 @@
 - The pixels of a chain share sides. Two that only touch at a corner don't count.
 - Ants can't leave the picture. They first come out over the first 500 steps.
 - A scout sees leaves from 25 pixels outside their circle, unless a stone or water covers them or
-  lies in between, and makes for the first such patch in the scene.
+  lies in between. It picks at random among the patches that it sees on a trip, and favors those
+  that are further from the nest.
+- A scout goes for its pick at once, unless other leaves lie ahead or its pick is within 50 pixels of
+  the nest. Then it walks on, at most to the spot that it set out for.
+- An ant only cuts from the patch that it's making for, and walks over any others.
+- Reordering the patch lines may grow different trails, as another seed does, but favors no patch.
 - A scout turns back when a detour takes too long, so few find a patch that's at the end of a maze,
   or nearly walled in.
 - An ant in a dead end follows the obstacle's edge, and leaves it after two laps that brought it no

@@ -15,9 +15,9 @@ blend their colors. `--zoom 4` paints the same trails four times as wide and hig
 it prints a report, with lines like these:
 
     Period 2, flood (steps 2400 to 4799, #2ec4f0)
-      hibiscus: linked by a chain of 814 pixels. Pieces: 18397 at the patch, 528 carried, 1075 in the nest.
-      mango: not linked. Pieces: 0 at the patch, 0 carried, 1500 in the nest.
-      Waiting for the water to dry: 681 ants.
+      hibiscus: linked by a chain of 796 pixels. Pieces: 18040 at the patch, 391 carried, 1569 in the nest.
+      mango: linked by a chain of 539 pixels. Pieces: 0 at the patch, 0 carried, 1500 in the nest.
+      Waiting for the water to dry: 899 ants.
 
 A run replaces pictures of the same names, and never removes an earlier run's others. So after a
 scene loses a period, the old last picture stays in the folder.
@@ -63,7 +63,8 @@ Proved, for every scene and every step that finishes:
   fades, and when ants come out, is only tested.
 - Each patch's pieces at the patch, carried and in the nest add up to what it began with. A piece
   only leaves its patch with an ant that's there, and only gets into the nest by an ant that carried
-  it there. An ant under water keeps its piece.
+  it there. An ant under water keeps its piece, and an ant only cuts from the patch that it's making
+  for. That the patches share the ants, wherever they lie and are listed, is only tested.
 - Each period is reported on as its last step ends. A patch is found to be linked if, and only if, a
   chain of strongly scented pixels that share sides runs from it to the nest. The length that's
   found is that of such a chain, and the three counts are that patch's own. That the chain is a

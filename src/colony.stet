@@ -160,6 +160,7 @@ fn Worker.is_active(self, ground: Ground) -> Bool {
 fn Worker.think(edit self, now: Situation) {
   claim @at == old @at
 
+  @errand.look_around(now)
   @errand = @errand.next(now, edit @rng) else return
   @ant.head_for(@at, @errand.goal(now.scene))
 }
@@ -196,6 +197,13 @@ fn handle_leaves(edit harvest: Harvest, workers: [Worker], scene: Scene, ground:
     if not ground.is_open(worker.at) { harvest.loads[index] == (old harvest).loads[index] }
   }
 
+  // An ant only cuts from the patch that it's out to fetch from.
+  claim every index, worker in workers {
+    if (old harvest).loads[index] is none and harvest.loads[index] is some(patch) {
+      worker.errand is :fetching(wanted, _) and wanted == patch
+    }
+  }
+
   claim is_moved_by_ants(old harvest, harvest)
 
   for index, worker in workers {
@@ -206,24 +214,13 @@ fn handle_leaves(edit harvest: Harvest, workers: [Worker], scene: Scene, ground:
     spec earlier = harvest
     if harvest.loads[index] is not none {
       if scene.nest.covers(worker.at) { harvest.deliver(index) }
-    } else if stocked_patch_at(worker.at, scene, harvest) is some(patch) {
-      harvest.cut(index, patch)
+    } else if worker.errand is :fetching(patch, _) {
+      // It walks over any other leaves, or those would keep it from the ones behind or under them.
+      if scene.patches[patch].area.covers(worker.at) { harvest.cut(index, patch) }
     }
 
     proof one_more_move(old harvest, earlier, harvest, index)
   }
-}
-
-fn stocked_patch_at(at: Pixel, scene: Scene, harvest: Harvest) -> Size? {
-  claim if result is some(patch) {
-    patch < scene.patches.size and scene.patches[patch].area.covers(at)
-  }
-
-  for index, patch in scene.patches {
-    if patch.area.covers(at) and harvest.at_patch[index] > 0 { return index }
-  }
-
-  none
 }
 
 // An ant with a leaf lays twice as much, so the trails that lead to leaves grow the strongest.

@@ -16,12 +16,18 @@ const close_enough = 6
 // A scout sees leaves from this far outside their circle.
 const sight = 25
 
-// Each `gives_up` is the step at which the ant turns for home, wherever it is.
+// A patch is beside the nest if the gap between their circles is no more than this.
+const doorstep = 50
+
+// Each `gives_up` is the step at which the ant turns back, wherever it is.
 pub type Errand =
   | resting(until: Int)
-  | scouting(spot: Pixel, gives_up: Int)
+  | scouting(spot: Pixel, gives_up: Int, choice: Choice)
   | fetching(patch: Size, gives_up: Int)
   | returning(found: Size?)
+
+// The patch that a scout likes best of those that it has seen on this trip. `taste` is a seed.
+pub type Choice { taste: u64, favorite: Size? = none }
 
 // What an ant knows as it thinks about its errand.
 pub data Situation {
@@ -37,10 +43,15 @@ pub fn Errand.first(edit rng: Rng) -> Errand { :resting(rng.below(longest_wait))
 
 pub fn Errand.goal(self, scene: Scene) -> Pixel {
   match self {
-    :scouting(spot, _) => spot
+    :scouting(spot, _, _) => spot
     :fetching(patch, _) => scene.patches[patch].area.center()
     :resting(_) | :returning(_) => scene.nest.center()
   }
+}
+
+// A scout takes note of the leaves that it sees. `next` decides when it goes for them.
+pub fn Errand.look_around(edit self, now: Situation) {
+  if edit self is :scouting(_, _, choice) { choice.reconsider(now) }
 }
 
 // Returns the errand to change to, or none to go on with this one.
@@ -51,10 +62,14 @@ pub fn Errand.next(self, now: Situation, edit rng: Rng) -> Errand? {
 
   match self {
     :resting(until) => if now.step >= until { scout(now, edit rng) } else { none }
-    :scouting(spot, gives_up) => {
-      if patch_in_sight(now) is some(patch) { return fetch(now, patch) }
+    :scouting(spot, gives_up, choice) => {
       is_there = (spot.point() - now.at.point()).length() <= close_enough
-      if is_there or now.step >= gives_up { :returning(none) } else { none }
+      is_over = is_there or now.step >= gives_up
+      if choice.favorite is some(patch) and (is_over or may_turn_aside(now, spot, patch)) {
+        return fetch(now, patch)
+      }
+
+      if is_over { :returning(none) } else { none }
     }
     :fetching(patch, gives_up) => {
       is_bare = now.pieces_left[patch] == 0 and now.scene.patches[patch].area.covers(now.at)
@@ -70,7 +85,7 @@ pub fn Errand.next(self, now: Situation, edit rng: Rng) -> Errand? {
 
 fn scout(now: Situation, edit rng: Rng) -> Errand {
   spot = Pixel { x: rng.below(now.scene.size.width), y: rng.below(now.scene.size.height) }
-  :scouting(spot, now.step + 2 * rough_distance(now.at, spot))
+  :scouting(spot, now.step + 2 * rough_distance(now.at, spot), Choice { taste: rng.next() })
 }
 
 // An ant that knows of leaves allows for a long way around.
@@ -79,19 +94,44 @@ fn fetch(now: Situation, patch: Size) -> Errand {
   :fetching(patch, now.step + 4 * distance + 200)
 }
 
-fn patch_in_sight(now: Situation) -> Size? {
+// Whether a scout goes for this patch without walking on to its spot. It never does for one beside
+// the nest, which would stop every scout, nor while there are other leaves ahead of it.
+fn may_turn_aside(now: Situation, spot: Pixel, favorite: Size) -> Bool {
+  (area, nest) = (now.scene.patches[favorite].area, now.scene.nest)
+  if is_within(nest.radius + doorstep, area, nest.center()) { return false }
   for index, patch in now.scene.patches {
-    if now.pieces_left[index] > 0 and is_in_sight(patch.area, now.at, now.ground) { return index }
+    is_ahead = distance_squared(patch.area.center(), spot) < distance_squared(now.at, spot)
+    if is_ahead and index != favorite and now.pieces_left[index] > 0 { return false }
   }
 
-  none
+  true
 }
 
-// Stones and water hide leaves. A patch that's out of reach never runs out, so if it could be seen,
-// it would turn every passing scout aside for good.
-fn is_in_sight(area: Disc, from: Pixel, ground: Ground) -> Bool {
-  (area.center().point() - from.point()).length_squared() <= F32((area.radius + sight).pow(2))
-    and ground.has_straight_way(from, area)
+fn Choice.reconsider(edit self, now: Situation) {
+  for index, patch in now.scene.patches {
+    if now.pieces_left[index] == 0 or not is_within(sight, patch.area, now.at) { continue }
+    if @favorite is some(favorite) and @appeal(now.scene, index) <= @appeal(now.scene, favorite) {
+      continue
+    }
+
+    // Stones and water hide leaves. A patch that's out of reach never runs out, so if it could be
+    // seen, it would waste scouts' trips for good.
+    if now.ground.has_straight_way(now.at, patch.area) { @favorite = index }
+  }
 }
+
+// A random number that stays the same for a whole trip. It tends to be higher for a patch that's
+// further from the nest, to make up for the many scouts that pass a near one.
+fn Choice.appeal(self, scene: Scene, patch: Size) -> F64 {
+  var rng = random.stream(@taste, patch)
+  rng.float() * F64(sight + rough_distance(scene.nest.center(), scene.patches[patch].area.center()))
+}
+
+// Whether the pixel is no more than `margin` outside the disc.
+fn is_within(margin: Int, area: Disc, pixel: Pixel) -> Bool {
+  distance_squared(pixel, area.center()) <= F32((area.radius + margin).pow(2))
+}
+
+fn distance_squared(from: Pixel, to: Pixel) -> F32 { (to.point() - from.point()).length_squared() }
 
 fn rough_distance(from: Pixel, to: Pixel) -> Int { (to.x - from.x).abs() + (to.y - from.y).abs() }

@@ -1,34 +1,53 @@
 import ./obstacles
 import ./scene_file
 
-const meadow =
-  scene_file.parse("size 200 20\nnest 10 10 3\npatch oak 150 10 5 9\nstone 162 10 2\nperiod all 1")
+const meadow = "size 200 20\nnest 10 10 3\npatch oak 150 10 5 9\nstone 162 10 2\nperiod all 1\n"
 
 // What an ant at this x decides in step 100.
 fn decide(errand: Errand, x: Int, load: Size? = none, left: Count = 9, seed: Int = 0) -> Errand? {
-  var rng = random.new(seed)
-  at = Pixel { x, y: 10 }
-  ground = Ground.new(meadow.size, obstacles.mask_at(meadow, 100))
-  errand.next(
-    Situation { scene: meadow, ground, step: 100, at, load, pieces_left: [left] },
-    edit rng,
-  )
+  var rng = random.new(seed), current = copy errand
+  scene = scene_file.parse(meadow)
+  ground = Ground.new(scene.size, obstacles.mask_at(scene, 100))
+  pieces_left: List<Count> = [left]
+  now = Situation { scene, ground, step: 100, at: Pixel { x, y: 10 }, load, pieces_left }
+  current.look_around(now)
+  current.next(now, edit rng)
+}
+
+fn scouting_to(x: Int, taste: u64 = 0) -> Errand {
+  :scouting(Pixel { x, y: 10 }, 500, Choice { taste })
+}
+
+// Walks a scout from the nest toward its spot, in the meadow with one more line. Returns the x at
+// which it goes for a patch, and which patch that is.
+fn first_fetch(line: Str, spot: Int, taste: u64) -> (Int, Size)? {
+  var rng = random.new(0), errand = scouting_to(spot, taste)
+  scene = scene_file.parse(meadow + line)
+  ground = Ground.new(scene.size, obstacles.mask_at(scene, 100))
+  pieces_left = scene.patches.map(patch => patch.pieces)
+  for x in 10..=spot {
+    now = Situation { scene, ground, step: 100, at: Pixel { x, y: 10 }, load: none, pieces_left }
+    errand.look_around(now)
+    if errand.next(now, edit rng) is some(:fetching(patch, _)) { return (x, patch) }
+  }
+
+  none
 }
 
 test "a resting ant comes out to scout when its time comes" {
   expect decide(:resting(101), 10) is none
-  expect decide(:resting(100), 10) is some(:scouting(_, _))
+  expect decide(:resting(100), 10) is some(:scouting(_, _, _))
 }
 
 test "a scout makes for leaves that it sees, but not for a bare patch" {
-  scouting: Errand = :scouting(Pixel { x: 190, y: 10 }, 500)
+  scouting = scouting_to(190)
   expect decide(scouting, 100) is none
   expect decide(scouting, 130) is some(:fetching(0, _))
   expect decide(scouting, 130, left: 0) is none
 }
 
 test "a scout doesn't see leaves past a stone" {
-  scouting: Errand = :scouting(Pixel { x: 190, y: 10 }, 500)
+  scouting = scouting_to(190)
   expect decide(scouting, 158) is some(:fetching(0, _))
   expect decide(scouting, 166) is none
 }
@@ -36,7 +55,7 @@ test "a scout doesn't see leaves past a stone" {
 test "an ant turns home with a piece, from a bare patch, at its spot, or when it gives up" {
   expect decide(:fetching(0, 500), 150, load: 0) == Errand.returning(0)
   expect decide(:fetching(0, 500), 150, left: 0) == Errand.returning(none)
-  expect decide(:scouting(Pixel { x: 60, y: 10 }, 500), 58) == Errand.returning(none)
+  expect decide(scouting_to(60), 58) == Errand.returning(none)
   expect decide(:fetching(0, 100), 60) == Errand.returning(none)
 }
 
@@ -49,6 +68,21 @@ test "back at the nest, most ants return to the patch that they found, and some 
   expect 60
     < seeds.count(seed => decide(:returning(0), 10, seed: seed) is some(:fetching(0, _)))
     < 90
-  expect decide(:returning(none), 10) is some(:scouting(_, _))
+  expect decide(:returning(none), 10) is some(:scouting(_, _, _))
   expect decide(:returning(0), 20) is none
+}
+
+test "a scout walks on to its spot before it goes for leaves beside the nest" (taste: u64) {
+  expect first_fetch("patch fern 30 10 5 9", 100, taste) == (94, 1)
+}
+
+test "a scout turns aside at once if there are no other leaves ahead" (taste: u64) {
+  expect first_fetch("patch fern 90 10 5 9", 100, taste) == (60, 1)
+  expect first_fetch("patch bare 190 10 5 0", 190, taste) == (120, 0)
+}
+
+test "scouts that pass two patches choose either, and the further one more often" {
+  choices = List.filled_by(100, taste => first_fetch("patch fern 90 10 5 9", 150, u64(taste)))
+  expect choices.all(choice => choice is not none)
+  expect 55 < choices.count(choice => choice is some((_, 0))) < 85
 }

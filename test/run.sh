@@ -31,7 +31,8 @@ expect_text out usage
 sample="$(dirname "$0")/../scenes/puddle.txt"
 expect_exit 0 "$PROGRAM" "$sample" first
 expect_text out 'hibiscus: linked by a chain of'
-expect_text out 'mango: not linked. Pieces: 0 at the patch, 0 carried, 1500 in the nest.'
+grep mango: out | tail -n 1 > mango
+expect_text mango 'Pieces: 0 at the patch, 0 carried, 1500 in the nest.'
 [ "$(ls first | tr '\n' ' ')" = 'all.ppm period-1.ppm period-2.ppm period-3.ppm ' ]
 
 # The same scene gives the same result, on one core as on many. Another seed gives another.
