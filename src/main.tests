@@ -198,6 +198,14 @@ test "a puddle shows in its own period's picture and in the last, and in no othe
   })
 }
 
+test "a small puddle on the nest's hole shows in the picture" with scenarios {
+  with_scene("size 300 200\nnest 150 100 16\npuddle 150 100 2 from 0\nperiod day 1", () => {
+    expect run_command("scene out").exit_code == 0
+    hole = saved("all").at(150, 100)
+    expect hole.b > hole.r + 30
+  })
+}
+
 type Steps = Int where 1 <= it <= 40
 
 // The exposures are taken here by counting forward, with none of main's loops.
