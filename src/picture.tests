@@ -2,7 +2,7 @@ import colors
 import ./exposure { Exposure }
 import ./geometry { Pixel }
 import ./ground { saturated }
-import ./prints { Print }
+import ./prints { Dot, Print }
 import ./scene_file
 
 const still_life = """
@@ -165,4 +165,37 @@ test "each patch is cut back as its own pieces are taken" {
   }
 
   expect oak[0] == oak[1] == oak[2] and ash[0] > ash[1] > ash[2]
+}
+
+// The colony after four steps in a scene whose nest and patch fill most of the picture.
+fn crowded_colony(lines: Str) -> Colony {
+  text = "size 24 18\nants 0\nnest 8 9 8\npatch oak 18 9 7 5\nperiod all 4\n{lines}"
+  var colony = Colony.new(scene_file.parse(text))
+  for _ in 0..4 { colony.advance() }
+  colony
+}
+
+fn Dot.blueness(self) -> Int { @b - @r }
+
+test "water shows on whatever it floods, and leaves what's dry alone" (
+  x: Row,
+  y: Row,
+  radius: Radius,
+) {
+  zoom: Zoom = each(1, 2, 3)
+  colony = crowded_colony("puddle {x + 3} {y} {radius} from 0")
+  (wet, dry) = (print_without_trails(colony, zoom), print_without_trails(crowded_colony(""), zoom))
+  for row in 0..wet.height {
+    for column in 0..wet.width {
+      (dot, dry_dot) = (wet.at(column, row), dry.at(column, row))
+      is_central = 2 * (column % zoom) + 1 == zoom and 2 * (row % zoom) + 1 == zoom
+      if is_central and colony.ground.blocked[row / zoom][column / zoom] {
+        expect dot.blueness() > dry_dot.blueness() + 15
+      }
+
+      blocked = blocked_around(colony, column / zoom, row / zoom)
+      if blocked == 9 { expect dot.blueness() > 20 }
+      if blocked == 0 { expect dot == dry_dot }
+    }
+  }
 }
