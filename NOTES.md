@@ -1,8 +1,9 @@
 # Notes
 
 ## Open questions about the spec
-- **Should a flooded nest or patch look flooded?** Both are painted over the water, so they look dry,
-  and can hide a small puddle. The water could be painted over them instead.
+- **Should a zoomed shore follow the grid's squares?** Water shows on every pixel of the grid that it
+  blocks, but its shore is painted as a smooth curve, as a stone's edge is. So in a zoomed picture
+  the outer part of a pixel on the shore may look dry. Filling those would make the shore jagged.
 
 ## Rules that must always hold
 1. No ant walks through a stone or standing water.
@@ -15,6 +16,7 @@
 7. The same scene always gives the same pictures and the same report.
 8. Neither a patch's place in the list nor its nearness to the nest keeps the ants from other leaves
    on open ground.
+9. Water that stood for a whole exposure shows wherever it blocked the ants, unless a stone is there.
 
 ## Other rules
 - Stones and puddles are lumpy. They swell up to a quarter past their radius, and may lie partly or
@@ -46,6 +48,8 @@
 - A bare patch is still reported as linked if a strong trail reaches it.
 - A puddle that stood for only part of an exposure is painted fainter, with the trails from its dry
   time on top. Leaves are painted as they are when the exposure ends.
+- The flooded parts of the nest and the leaves show through the water, tinted blue. Wet or dry, they
+  hide the trails under them. Stones stay above the water.
 - Periods that name no color take six in turn, so the seventh repeats the first.
 - Patches need different names. Sizes, radii and coordinates go up to 65,535, counts and steps to
   4,294,967,295, and the zoom to 100.

@@ -75,9 +75,9 @@ Proved, for every scene and every step that finishes:
 
 The proofs stop before the painting. Tests check which exposure and tint go into which file, that
 trails are painted where the scent lay at zooms up to 4, that stones and water are painted on the
-ground that they block to within a pixel, that a puddle shows only in pictures of when it stood, and
-that each patch is cut back as its own pieces go. Nothing checks the textures, or that the trails
-look like veins.
+ground that they block to within a pixel, that a puddle shows only in pictures of when it stood, that
+it shows on the nest and the leaves without hiding them, and that each patch is cut back as its own
+pieces go. Nothing checks the textures, or that the trails look like veins.
 
 Also only tested: that the scene is read as you wrote it, the exit codes, and that a scene gives the
 same result on one core as on several. That the program never panics isn't proved: arithmetic and

@@ -75,7 +75,18 @@ fn each_near(props: [Prop], spot: Spot, visit: fn(Prop)) {
   }
 }
 
-// The water goes under the trails, so that a route from before it rose still shows.
+// From 0 to 1, however many puddles overlap at the spot.
+fn Props.wetness(self, spot: Spot) -> F32 {
+  var dryness: F32 = 1
+  each_near(@puddles, spot, prop => {
+    dryness *= 1 - scenery.water_cover(spot, prop.area, prop.amount)
+  })
+
+  1 - dryness
+}
+
+// The water goes under the trails, so that a route from before it rose still shows. The nest and
+// the leaves go over the trails, so where they're flooded they take on the water's color instead.
 fn paint(spot: Spot, props: Props, film: Film) -> Rgb {
   var color = scenery.soil(spot)
   each_near(props.puddles, spot, prop => {
@@ -85,9 +96,12 @@ fn paint(spot: Spot, props: Props, film: Film) -> Rgb {
   glow = film.glow_at(spot.point)
   color = color * (1 - glow.cover) + glow.light
 
-  each_near(props.nests, spot, prop => { color = scenery.nest(color, spot, prop.area) })
+  each_near(props.nests, spot, prop => {
+    color = scenery.nest(color, spot, prop.area, props.wetness(spot))
+  })
+
   each_near(props.patches, spot, prop => {
-    color = scenery.leaves(color, spot, prop.area, prop.amount)
+    color = scenery.leaves(color, spot, prop.area, prop.amount, props.wetness(spot))
   })
 
   each_near(props.stones, spot, prop => { color = scenery.stone(color, spot, prop.area) })

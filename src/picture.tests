@@ -199,3 +199,42 @@ test "water shows on whatever it floods, and leaves what's dry alone" (
     }
   }
 }
+
+const deluge = "puddle 12 9 40 from 0"
+
+test "the nest and the leaves can be made out through any number of puddles" {
+  wet = print_without_trails(crowded_colony("{deluge}\n".repeat(each(1, 9))), zoom: 1)
+  (water, hole, mound, leaf) = (wet.at(0, 0), wet.at(8, 9), wet.at(3, 7), wet.at(21, 9))
+  expect mound.r > hole.r + 30 and mound.r > water.r + 30
+  expect leaf.g > water.g + 30 and leaf.g - leaf.r > mound.g - mound.r + 20
+}
+
+test "water that stood for part of an exposure is fainter on the nest and the leaves" {
+  (x, y) = each((3, 7), (21, 9))
+  blueness = ["", "{deluge} to 1", "{deluge} to 3", deluge].map(line => {
+    colony = crowded_colony(line)
+    Print.read(ppm(colony, 4, Film.new(colony.scene.size), zoom: 1)).at(x, y).blueness()
+  })
+
+  expect blueness[0] < blueness[1] < blueness[2] < blueness[3]
+}
+
+test "a flood neither hides an earlier trail, nor shows one that's under the nest or a leaf" {
+  var ground = copy crowded_colony("").ground
+  for (x, y) in [(0, 0), (3, 7), (15, 9)] { ground.lay(Pixel { x, y }, saturated) }
+  var exposure = Exposure.new(ground.size), film = Film.new(ground.size)
+  exposure.glimpse(ground)
+  film.add(exposure, colors.rgb(255, 0, 0))
+
+  colony = crowded_colony(deluge)
+  (lit, bare) = (Print.read(ppm(colony, 1, film, zoom: 1)), print_without_trails(colony, zoom: 1))
+  expect lit.at(0, 0).r > 250 and lit.at(0, 0).b < 10
+  expect lit.at(3, 7) == bare.at(3, 7) and lit.at(15, 9) == bare.at(15, 9)
+}
+
+test "a stone stays above the water, on the nest and the leaves too" {
+  stone = "stone 14 9 3"
+  dry = print_without_trails(crowded_colony(stone), zoom: 1)
+  wet = print_without_trails(crowded_colony("{stone}\n{deluge}"), zoom: 1)
+  for x in 12..=16 { expect wet.at(x, 9) == dry.at(x, 9) }
+}

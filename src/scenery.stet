@@ -33,8 +33,18 @@ pub fn water(under: Rgb, spot: Spot, area: Disc, presence: F32) -> Rgb {
   under.mix(color, presence * spot.cover(depth))
 }
 
+// How much of the spot a puddle covers, from 0 to 1, just as `water` paints it.
+pub fn water_cover(spot: Spot, area: Disc, presence: F32) -> F32 {
+  presence * spot.cover(obstacles.depth(area, spot.point))
+}
+
+// How a color looks through water, which soaks up its red and adds blue. `wetness` is from 0 to 1.
+fn flooded(color: Rgb, wetness: F32) -> Rgb {
+  color.mix(color.times(Rgb { r: 0.15, g: 0.38, b: 0.4 }) + srgb(0x164268), wetness)
+}
+
 // A crumbly mound with a hole in the middle.
-pub fn nest(under: Rgb, spot: Spot, area: Disc) -> Rgb {
+pub fn nest(under: Rgb, spot: Spot, area: Disc, wetness: F32) -> Rgb {
   (offset, radius) = (spot.offset_from(area), F32(area.radius))
   crumbs = noise(spot.point / 1.6)
   out = offset.length() / radius
@@ -42,12 +52,12 @@ pub fn nest(under: Rgb, spot: Spot, area: Disc) -> Rgb {
   light = 0.75 + 0.5 * outer_slope * offset.normalize_or_zero().dot(toward_sun.xy())
   earth = srgb(0x9a5f36).mix(srgb(0xd39a5f), crumbs) * light
   color = srgb(0x080403).mix(earth, smoothstep(0.27, 0.45, out))
-  under.mix(color, spot.cover(radius * (1 + 0.15 * crumbs - out)))
+  under.mix(flooded(color, wetness), spot.cover(radius * (1 + 0.15 * crumbs - out)))
 }
 
 // Two rosettes of leaves. `left` is the share of the pieces that remain, from 0 to 1, and the
 // leaves are cut back from their tips to match, down to their ribs.
-pub fn leaves(under: Rgb, spot: Spot, area: Disc, left: F32) -> Rgb {
+pub fn leaves(under: Rgb, spot: Spot, area: Disc, left: F32, wetness: F32) -> Rgb {
   offset = spot.offset_from(area)
   twist = fract(F32(area.x) * 0.137 + F32(area.y) * 0.291)
   var color = under
@@ -59,14 +69,14 @@ pub fn leaves(under: Rgb, spot: Spot, area: Disc, left: F32) -> Rgb {
     length = F32(area.radius) * (0.2 * variation + if is_lower { 1.1 } else { 0.85 })
     green = if is_lower { srgb(0x2c7a35) } else { srgb(0x62b33e) }
     place = vec2(offset.dot(along), offset.cross(along)) / length
-    color = leaf(color, Spot { point: place, width: spot.width / length }, green, left)
+    color = leaf(color, Spot { point: place, width: spot.width / length }, green, left, wetness)
   }
 
   color
 }
 
 // A leaf that runs from (0, 0) to (1, 0).
-fn leaf(under: Rgb, spot: Spot, green: Rgb, left: F32) -> Rgb {
+fn leaf(under: Rgb, spot: Spot, green: Rgb, left: F32, wetness: F32) -> Rgb {
   (along, across) = (spot.point.x, spot.point.y.abs())
   if not (0 < along < 1) { return under }
 
@@ -76,7 +86,7 @@ fn leaf(under: Rgb, spot: Spot, green: Rgb, left: F32) -> Rgb {
   side_ribs = smoothstep(0.8, 1, ((along - across) * 42).sin())
   shade = (if spot.point.y > 0 { 1.0 } else { 0.68 }) * (0.55 + 0.6 * along + 0.3 * side_ribs)
   rib = spot.cover(0.022 * (1.2 - along) - across)
-  under.mix(green * shade, blade).mix(srgb(0xb5d377), 0.8 * rib)
+  under.mix(flooded(green * shade, wetness), blade).mix(flooded(srgb(0xb5d377), wetness), 0.8 * rib)
 }
 
 pub fn stone(under: Rgb, spot: Spot, area: Disc) -> Rgb {

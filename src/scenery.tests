@@ -9,8 +9,8 @@ fn hidden_by(kind: Kind, area: Disc, pixel: Pixel) -> F32 {
   over = [black, white].map(under => match kind {
     :stone => stone(under, spot, area)
     :water => water(under, spot, area, presence: 1)
-    :nest => nest(under, spot, area)
-    :leaves => leaves(under, spot, area, left: 1)
+    :nest => nest(under, spot, area, wetness: 0)
+    :leaves => leaves(under, spot, area, left: 1, wetness: 0)
   })
 
   1 - (over[1].g - over[0].g)
