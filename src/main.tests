@@ -115,6 +115,23 @@ test "--zoom enlarges the pictures, and leaves the report alone" with scenarios 
   })
 }
 
+// Its folder can't be made, so a job that isn't refused exits with 3 before it takes any memory.
+fn try_job(zoom: Int) -> CommandResult { run_command("scene scene/out --zoom {zoom}") }
+
+test "a job that's too large is refused, and the limit is named" with scenarios {
+  (lines, zoom, exit_code, words) = each(
+    ("size 20 20\nants 1000001", 1, 1, ["scene:2:", "1000000"]),
+    ("size 5001 5000\nants 0", 100, 1, ["scene:1:", "25000000"]),
+    ("", 20, 2, ["200000000", "19"]),
+    ("", 100, 2, ["200000000", "19"]),
+  )
+  with_scene("{lines}\nnest 10 10 4\nperiod day 2400", () => {
+    outcome = try_job(zoom)
+    expect outcome.exit_code == exit_code and outcome.stdout == ""
+    expect words.all(word => outcome.stderr.contains(word))
+  })
+}
+
 // How many pixels in these columns of a picture that's 80 by 20 are plainly red, and plainly blue.
 fn red_and_blue(name: Str, left: Int, right: Int) -> (Int, Int) {
   file = read_file_bytes("out/{name}.ppm") else panic("{name} wasn't saved")
