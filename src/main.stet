@@ -61,6 +61,10 @@ spec fn steps_in_first(scene: Scene, count: Int) -> Int {
 fn run(scene: Scene, folder: Path, zoom: Zoom) {
   proved require is_on_soil(scene, scene.nest.center())
 
+  // No job that's too large is ever begun.
+  proved require scene.size.width * scene.size.height <= 25_000_000 and scene.ants <= 1_000_000
+  proved require (scene.size.width * zoom) * (scene.size.height * zoom) <= 200_000_000
+
   // Each period is reported on, in order, as its last step ends.
   claim if succeeds { report.describe.calls.size == scene.periods.size }
   claim before report.describe(colony, number, period) {
@@ -103,6 +107,10 @@ fn report_error(exit_code: u8, message: Str) -> u8 {
 }
 
 fn main() -> u8 {
+  // A job that's refused writes nothing.
+  claim if result is 1 | 2 { run never called }
+  claim never uses files except [io.read_text, run]
+
   options = cli.read<Options>("trails") catch e { return cli.report(e) }
   text = io.read_text(options.scene.path()) catch e { return report_error(2, "{e}") }
   scene = scene_file.parse(text) catch mistake {
