@@ -17,6 +17,7 @@
 8. Neither a patch's place in the list nor its nearness to the nest keeps the ants from other leaves
    on open ground.
 9. Water that stood for a whole exposure shows wherever it blocked the ants, unless a stone is there.
+10. A refused job writes nothing.
 
 ## Other rules
 - Stones and puddles are lumpy. They swell up to a quarter past their radius, and may lie partly or
@@ -51,5 +52,6 @@
 - The flooded parts of the nest and the leaves show through the water, tinted blue. Wet or dry, they
   hide the trails under them. Stones stay above the water.
 - Periods that name no color take six in turn, so the seventh repeats the first.
-- Patches need different names. Sizes, radii and coordinates go up to 65,535, counts and steps to
-  4,294,967,295, and the zoom to 100.
+- Patches need different names. Sizes, radii and coordinates go up to 65,535, and seeds, pieces and
+  steps to 4,294,967,295.
+- A zoom over 100 is a wrong command line, which is refused before the scene is read.

@@ -23,7 +23,15 @@ A run replaces pictures of the same names, and never removes an earlier run's ot
 scene loses a period, the old last picture stays in the folder.
 
 It exits with 1 for a mistake in the scene, 2 for a wrong command line or a scene that can't be
-read, and 3 if a picture or the report can't be written.
+read, and 3 if a picture or the report can't be written. A job that's over one of these limits is
+refused before any work, and writes nothing:
+
+| At most | Or else |
+|-|-|
+| 25000000 pixels in the grid, and 65535 on a side | It exits with 1, and names the `size` line |
+| 1000000 ants | It exits with 1, and names the `ants` line |
+| 200000000 pixels in a zoomed picture | It exits with 2, and gives the largest zoom that fits, which is 19 for the sample |
+| `--zoom 100` | It exits with 2 |
 
 ## A scene
 
@@ -72,6 +80,9 @@ Proved, for every scene and every step that finishes:
 - A period's exposure takes a look at the period's last step and at every eighth one before it, back
   to its start. It holds no scent where a stone or water stood for the whole period. Each period's
   picture is painted for that period's steps, and the last picture for them all.
+- No job that's over the limits is begun, and a run that exits with 1 or 2 has made no folder, picture
+  or report. The largest zoom that fits is worked out exactly. That a job within the limits is
+  accepted, and what a refusal says, is only tested.
 
 The proofs stop before the painting. Tests check which exposure and tint go into which file, that
 trails are painted where the scent lay at zooms up to 4, that stones and water are painted on the

@@ -10,6 +10,8 @@ pub data Disc { x: Coordinate, y: Coordinate, radius: Length }
 
 pub fn Pixel.point(self) -> Vec2 { vec2(F32(@x), F32(@y)) }
 
+pub fn Extent.pixels(self) -> Int { @width * @height }
+
 pub fn Extent.contains(self, pixel: Pixel) -> Bool {
   0 <= pixel.x < @width and 0 <= pixel.y < @height
 }

@@ -118,6 +118,12 @@ fn main() -> u8 {
     return report_error(1, "{options.scene.text()}{place}: {mistake.message}")
   }
 
+  largest_zoom = picture.largest_zoom(scene.size)
+  if options.zoom > largest_zoom {
+    problem = "--zoom {options.zoom} is over the limit of {picture.max_pixels} pixels in a picture"
+    return report_error(2, "{problem}, and the largest zoom that fits is {largest_zoom}")
+  }
+
   run(scene, options.folder.path(), options.zoom) catch e { return report_error(3, "{e}") }
   0
 }

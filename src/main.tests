@@ -132,6 +132,18 @@ test "a job that's too large is refused, and the limit is named" with scenarios 
   })
 }
 
+test "a job that's exactly at a limit isn't refused" with scenarios {
+  (lines, zoom) = each(("ants 1000000", 1), ("size 5000 5000", 2), ("size 2000 1000", 10), ("", 19))
+  with_scene("{lines}\nnest 10 10 4\nperiod day 1", () => { expect try_job(zoom).exit_code == 3 })
+}
+
+test "a mistake in the scene is reported before a picture that's too large" with scenarios {
+  with_scene("nest 5 5 2", () => {
+    expect try_job(100)
+      == CommandResult { exit_code: 1, stderr: "trails: scene: there's no 'period' line\n" }
+  })
+}
+
 // How many pixels in these columns of a picture that's 80 by 20 are plainly red, and plainly blue.
 fn red_and_blue(name: Str, left: Int, right: Int) -> (Int, Int) {
   file = read_file_bytes("out/{name}.ppm") else panic("{name} wasn't saved")

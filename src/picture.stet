@@ -2,12 +2,23 @@
 import shading { Rgb, vec2 }
 import ./colony { Colony }
 import ./exposure { Film }
-import ./geometry { Disc }
+import ./geometry { Disc, Extent }
 import ./scene { Puddle }
 import ./scenery { Spot }
 
 // How many of the picture's pixels go across one of the grid's.
 pub type Zoom = Int where 1 <= it <= 100
+
+pub const max_pixels = 200_000_000
+
+// The largest zoom at which a picture of this grid is within `max_pixels`.
+pub fn largest_zoom(size: Extent) -> Int {
+  claim every zoom: Zoom {
+    (zoom <= result) == ((size.width * zoom) * (size.height * zoom) <= 200_000_000)
+  }
+
+  (max_pixels / size.pixels()).isqrt()
+}
 
 // Something to paint, with how much of it there is, from 0 to 1.
 data Prop { area: Disc, amount: F32 = 1 }

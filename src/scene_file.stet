@@ -12,6 +12,9 @@ const default_seed = 1
 const default_ants = 8000
 const default_strong = 5
 
+const max_grid_pixels = 25_000_000
+const max_ants = 1_000_000
+
 // Periods that name no color take these in turn. Each differs strongly from the one before it.
 const palette: List<Color> = [
   colors.rgb(0xff, 0xa6, 0x2b),
@@ -34,11 +37,14 @@ table Keyword | operands: Str {
   period      | "NAME STEPS [COLOR]"
 }
 
+type GridSize = Extent where it.pixels() <= max_grid_pixels
+type AntCount = Int where 0 <= it <= max_ants
+
 // The lines that have been read so far.
 type Draft {
-  size: Extent? = none,
+  size: GridSize? = none,
   seed: Count? = none,
-  ants: Count? = none,
+  ants: AntCount? = none,
   strong: Strength? = none,
   nest: Disc? = none,
   patches: List<Patch> = [],
@@ -49,6 +55,9 @@ type Draft {
 
 pub fn parse(text: Str) -> Scene {
   claim if succeeds { is_on_soil(result, result.nest.center()) }
+  claim if succeeds {
+    result.size.pixels() <= max_grid_pixels and result.ants <= max_ants
+  }
 
   var draft = Draft {}
   for index, line in text.trim_prefix("\u{feff}").lines() {
@@ -68,10 +77,9 @@ fn Draft.add(edit self, first: Str, operands: [Str]) {
   }
 
   match (keyword, operands) {
-    (:size, [width, height]) =>
-      set_once(edit @size, keyword, Extent { width: length(width), height: length(height) })
+    (:size, [width, height]) => set_once(edit @size, keyword, grid_size(width, height))
     (:seed, [seed]) => set_once(edit @seed, keyword, count(seed))
-    (:ants, [ants]) => set_once(edit @ants, keyword, count(ants))
+    (:ants, [ants]) => set_once(edit @ants, keyword, ant_count(ants))
     (:strong, [footprints]) => set_once(edit @strong, keyword, strength(footprints))
     (:nest, [x, y, radius]) => set_once(edit @nest, keyword, disc(x, y, radius))
     (:patch, [name, x, y, radius, pieces]) => @add_patch(name, disc(x, y, radius), count(pieces))
@@ -141,6 +149,20 @@ fn Draft.finish(self) -> Scene {
     stones: @stones,
     puddles: @puddles,
     periods: @periods,
+  }
+}
+
+fn grid_size(width: Str, height: Str) -> GridSize {
+  size = Extent { width: length(width), height: length(height) }
+  if size.pixels() <= max_grid_pixels { return size }
+  fail Mistake {
+    message: "this size has {size.pixels()} pixels, and the limit is {max_grid_pixels}",
+  }
+}
+
+fn ant_count(word: Str) -> AntCount {
+  number(word, 0, max_ants) catch mistake {
+    fail Mistake { message: "{mistake.message}, which is the limit on ants" }
   }
 }
 

@@ -62,7 +62,13 @@ test "a mistake in a line is reported with its number" {
     ("puddle 1 2 3 at 4", "expected 'puddle X Y RADIUS from STEP [to STEP]'"),
     ("stone 1 2 0", "'0' isn't a whole number from 1 to 65535"),
     ("stone 1.5 2 3", "'1.5' isn't a whole number from -65535 to 65535"),
-    ("ants -1", "'-1' isn't a whole number from 0 to 4294967295"),
+    ("ants -1", "'-1' isn't a whole number from 0 to 1000000, which is the limit on ants"),
+    (
+      "ants 1000001",
+      "'1000001' isn't a whole number from 0 to 1000000, which is the limit on ants",
+    ),
+    ("seed -1", "'-1' isn't a whole number from 0 to 4294967295"),
+    ("size 5000 5001", "this size has 25005000 pixels, and the limit is 25000000"),
     ("period wet 0", "'0' isn't a whole number from 1 to 4294967295"),
     ("period wet 5 #12345600", "'#12345600' isn't a solid color, such as #ffa62b or gold"),
     ("period w\u{1b}t 5", "a name can't have a control character"),

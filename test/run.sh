@@ -64,3 +64,16 @@ SCENE
   expect_exit 0 "$PROGRAM" extreme pictures
 done
 expect_exit 0 "$PROGRAM" extreme pictures --zoom 100
+
+# A job that's too large prints nothing, and makes no folder.
+expect_refused() {
+  expect_exit "$1" "$PROGRAM" "$2" refused --zoom 100
+  expect_text err "$3"
+  if [ -s out ] || [ -e refused ]; then echo "$2 was refused, but wrote something"; exit 1; fi
+}
+
+expect_refused 2 "$sample" '200000000 pixels in a picture, and the largest zoom that fits is 19'
+sed 's/^size .*/size 65535 65535/' "$sample" > wide
+expect_refused 1 wide 'wide:2: this size has 4294836225 pixels, and the limit is 25000000'
+sed 's/^ants .*/ants 4294967296/' "$sample" > crowded
+expect_refused 1 crowded "crowded:3: '4294967296' isn't a whole number from 0 to 1000000"
