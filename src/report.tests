@@ -94,3 +94,20 @@ test "even one ant that's waiting is reported" {
   expect reports.map(report => report.lines()[1..].join(""))
     == ["  Waiting for the water to dry: 1 ant.", ""]
 }
+
+test "thousands of waiting ants are counted in plain digits" {
+  reports = reports_of("""
+    size 300 200
+    ants 2000
+    nest 150 100 16
+    patch far 270 40 12 5000
+    puddle 150 100 2 from 0
+    period day 600
+    """)
+  expect reports[0] == """
+    Period 1, day (steps 0 to 599, #ffa62b)
+      far: not linked. Pieces: 5000 at the patch, 0 carried, 0 in the nest.
+      Waiting for the water to dry: 2000 ants.
+
+    """
+}

@@ -77,3 +77,20 @@ sed 's/^size .*/size 65535 65535/' "$sample" > wide
 expect_refused 1 wide 'wide:2: this size has 4294836225 pixels, and the limit is 25000000'
 sed 's/^ants .*/ants 4294967296/' "$sample" > crowded
 expect_refused 1 crowded "crowded:3: '4294967296' isn't a whole number from 0 to 1000000"
+
+# Numbers are in plain digits, for a long chain and for the largest colony.
+printf '%s\n' 'size 1400 1' 'ants 4000' 'strong 1' 'nest 0 0 1' 'patch twig 1050 0 1 0' \
+  'period march 3000' > scene
+expect_exit 0 "$PROGRAM" scene pictures
+diff - out <<REPORT
+Period 1, march (steps 0 to 2999, #ffa62b)
+  twig: linked by a chain of 1049 pixels. Pieces: 0 at the patch, 0 carried, 0 in the nest.
+REPORT
+
+printf '%s\n' 'size 20 20' 'ants 1000000' 'nest 10 10 4' 'puddle 10 10 1 from 0' \
+  'period rain 1' > scene
+expect_exit 0 "$PROGRAM" scene pictures
+diff - out <<REPORT
+Period 1, rain (steps 0 to 0, #ffa62b)
+  Waiting for the water to dry: 1000000 ants.
+REPORT
