@@ -111,3 +111,10 @@ test "thousands of waiting ants are counted in plain digits" {
 
     """
 }
+
+test "a finding's numbers are in plain digits, however large they are" (size: Size, pieces: Tally) {
+  line = describe_finding(Finding { chain: size, pieces })
+  expect line.words().filter_map(word => word.to_int())
+    == [size, pieces.at_patch, pieces.carried, pieces.in_nest]
+  expect line.contains(if size == 1 { " pixel." } else { " pixels." })
+}
