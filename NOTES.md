@@ -55,3 +55,4 @@
 - Patches need different names. Sizes, radii and coordinates go up to 65,535, and seeds, pieces and
   steps to 4,294,967,295.
 - A zoom over 100 is a wrong command line, which is refused before the scene is read.
+- Every number in a report or a message is in plain digits. "1 ant" and "1 pixel" are singular.

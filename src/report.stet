@@ -68,7 +68,7 @@ pub fn describe(colony: Colony, number: Int, period: Period) -> Text {
 
   stranded = colony.workers.count(worker => not colony.ground.is_open(worker.at))
   if stranded > 0 {
-    text.add("  Waiting for the water to dry: {stranded.with_noun("ant", "ants")}.\n")
+    text.add("  Waiting for the water to dry: {counted(stranded, "ant")}.\n")
   }
 
   text
@@ -77,10 +77,15 @@ pub fn describe(colony: Colony, number: Int, period: Period) -> Text {
 fn describe_finding(finding: Finding) -> Text {
   Tally { at_patch, carried, in_nest } = finding.pieces
   link = if finding.chain is some(size) {
-    "linked by a chain of {size.with_noun("pixel", "pixels")}"
+    "linked by a chain of {counted(size, "pixel")}"
   } else {
     "not linked"
   }
 
   "{link}. Pieces: {at_patch} at the patch, {carried} carried, {in_nest} in the nest."
+}
+
+// Unlike `Int.with_noun`, this puts no commas in the number.
+fn counted(count: Int, noun: Str) -> Text {
+  if count == 1 { "1 {noun}" } else { "{count} {noun}s" }
 }
