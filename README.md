@@ -54,6 +54,7 @@ least one period. Places are in pixels from the top left, and a name is one word
 A footprint is the scent that an ant lays in one step, and an ant with a leaf lays two. A run takes
 about 75 bytes of memory for each pixel of the grid, and 6 for each pixel of a zoomed picture. On
 four cores, 60,000 ants take about a minute for 6,000 steps on a grid of 3000 by 2000.
+`PROGRAM=out/trails slow/largest.sh` runs two short jobs at the limits, in about a minute and 2.3 GB.
 
 ## What's proved, and what's tested
 

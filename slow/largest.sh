@@ -1,0 +1,24 @@
+#!/bin/sh
+# Runs the largest jobs that the limits allow through $PROGRAM. It takes a few GB of memory.
+set -eu
+
+folder=$(mktemp -d)
+trap 'rm -r "$folder"' EXIT
+
+# Takes the grid's width and height, and a zoom.
+try_job() {
+  cat > "$folder/scene" <<SCENE
+size $1 $2
+ants 1000000
+nest 1000 1000 16
+patch oak 1030 1000 12 50000
+puddle 1040 1000 8 from 0
+period day 40
+SCENE
+  "$PROGRAM" "$folder/scene" "$folder/pictures" --zoom "$3"
+  header=$(printf 'P6\n%s %s\n255\n' $(($1 * $3)) $(($2 * $3)) | wc -c)
+  [ "$(wc -c < "$folder/pictures/all.ppm")" -eq $((header + 3 * $1 * $2 * $3 * $3)) ]
+}
+
+try_job 5000 5000 2
+try_job 5000 2500 4
