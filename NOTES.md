@@ -52,7 +52,7 @@
 - The flooded parts of the nest and the leaves show through the water, tinted blue. Wet or dry, they
   hide the trails under them. Stones stay above the water.
 - Periods that name no color take six in turn, so the seventh repeats the first.
-- Patches need different names. Sizes, radii and coordinates go up to 65,535, and seeds, pieces and
-  steps to 4,294,967,295.
+- Patches need different names. Sizes, radii and coordinates go up to 65535, and seeds, pieces and
+  steps to 4294967295.
 - A zoom over 100 is a wrong command line, which is refused before the scene is read.
 - Every number in a report or a message is in plain digits. "1 ant" and "1 pixel" are singular.

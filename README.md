@@ -81,9 +81,9 @@ Proved, for every scene and every step that finishes:
 - A period's exposure takes a look at the period's last step and at every eighth one before it, back
   to its start. It holds no scent where a stone or water stood for the whole period. Each period's
   picture is painted for that period's steps, and the last picture for them all.
-- No job that's over the limits is begun, and a run that exits with 1 or 2 has made no folder, picture
-  or report. The largest zoom that fits is worked out exactly. That a job within the limits is
-  accepted, and what a refusal says, is only tested.
+- No job that's over the limits is begun, and one that's refused has made no folder or picture. The
+  largest zoom that fits is worked out exactly. That a job within the limits is accepted, and what a
+  refusal prints, is only tested.
 
 The proofs stop before the painting. Tests check which exposure and tint go into which file, that
 trails are painted where the scent lay at zooms up to 4, that stones and water are painted on the
