@@ -1,9 +1,7 @@
 # Notes
 
 ## Open questions about the spec
-- **Should a zoomed shore follow the grid's squares?** Water shows on every pixel of the grid that it
-  blocks, but its shore is painted as a smooth curve, as a stone's edge is. So in a zoomed picture
-  the outer part of a pixel on the shore may look dry. Filling those would make the shore jagged.
+None.
 
 ## Rules that must always hold
 1. No ant walks through a stone or standing water.
@@ -18,6 +16,11 @@
    on open ground.
 9. Water that stood for a whole exposure shows wherever it blocked the ants, unless a stone is there.
 10. A refused job writes nothing.
+11. A pixel's center is inside a tone's path if, and only if, that pixel reached that tone in that
+    period. So none is inked where a stone or water stood throughout, and the report counts just the
+    inked ones.
+12. Neither `--svg` nor `tones` changes a byte of the PPM pictures, or any other line of the report.
+13. The same scene and zoom always give the same `trails.svg`.
 
 ## Other rules
 - Stones and puddles are lumpy. They swell up to a quarter past their radius, and may lie partly or
@@ -51,6 +54,17 @@
   time on top. Leaves are painted as they are when the exposure ends.
 - The flooded parts of the nest and the leaves show through the water, tinted blue. Wet or dry, they
   hide the trails under them. Stones stay above the water.
+- A zoomed shore is a smooth curve, as a stone's edge is, and doesn't follow the grid's squares. So
+  the outer part of a blocked pixel on the shore may look dry.
+- Inked pixels that share a side are joined, and two that only touch at a corner aren't. Ground that
+  a trail rings stays clear, and a trail on the border is inked out to the edge.
+- The ink's outline passes between two pixels' centers where the scent falls to the tone, but at
+  least 0.05 pixels from each. It goes at most halfway to a pixel with no scent, such as a stone's.
+- Guides are half a pixel wide. A period's have its color, and the rest are gray. Each stone and
+  puddle has its whole outline, even where it overlaps another or lies outside the picture.
+- The guide for a chain of one pixel is a dot.
+- XML forbids U+FFFE and U+FFFF, so a name that has either is titled with U+FFFD in its place.
+- `trails.svg` is saved last, after the pictures and the report.
 - Periods that name no color take six in turn, so the seventh repeats the first.
 - Patches need different names. Sizes, radii and coordinates go up to 65535, and seeds, pieces and
   steps to 4294967295.
