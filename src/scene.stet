@@ -8,6 +8,12 @@ pub type Positive = Int where 1 <= it <= 4_294_967_295
 // An amount of scent, in footprints. A pixel can't soak up much more than this.
 pub type Strength = Int where 1 <= it <= 500
 
+pub const max_tones = 8
+
+// The amounts of scent at which a trail gets another coat of ink.
+pub type Tones = List<Strength>
+  where 1 <= it.size <= max_tones and every i in 1..it.size { it[i - 1] < it[i] }
+
 pub data Patch { name: Text, area: Disc, pieces: Count }
 
 // Steps count from 0. A puddle with no `dries` stays to the end.
@@ -20,6 +26,7 @@ pub data Scene {
   seed: Count,
   ants: Count,
   strong: Strength,  // the least that counts as strongly scented
+  tones: Tones,
   nest: Disc,
   patches: List<Patch>,
   stones: List<Disc>,

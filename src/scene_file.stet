@@ -2,7 +2,7 @@
 import colors { Color }
 import ./geometry { Coordinate, Disc, Extent, Length }
 import ./obstacles { is_on_soil }
-import ./scene { Count, Patch, Period, Positive, Puddle, Scene, Strength }
+import ./scene { Count, Patch, Period, Positive, Puddle, Scene, Strength, Tones, max_tones }
 
 // `line` is none if the mistake is in the scene as a whole.
 pub data Mistake { line: Int? = none, message: Text }
@@ -11,6 +11,7 @@ const default_size = Extent { width: 900, height: 600 }
 const default_seed = 1
 const default_ants = 8000
 const default_strong = 5
+const default_tones: Tones = [1, 3, 9, 27]
 
 const max_grid_pixels = 25_000_000
 const max_ants = 1_000_000
@@ -30,6 +31,7 @@ table Keyword | operands: Str {
   seed        | "NUMBER"
   ants        | "COUNT"
   strong      | "FOOTPRINTS"
+  tones       | "FOOTPRINTS..."
   nest        | "X Y RADIUS"
   patch       | "NAME X Y RADIUS PIECES"
   stone       | "X Y RADIUS"
@@ -46,6 +48,7 @@ type Draft {
   seed: Count? = none,
   ants: AntCount? = none,
   strong: Strength? = none,
+  tones: Tones? = none,
   nest: Disc? = none,
   patches: List<Patch> = [],
   stones: List<Disc> = [],
@@ -81,6 +84,7 @@ fn Draft.add(edit self, first: Str, operands: [Str]) {
     (:seed, [seed]) => set_once(edit @seed, keyword, count(seed))
     (:ants, [ants]) => set_once(edit @ants, keyword, ant_count(ants))
     (:strong, [footprints]) => set_once(edit @strong, keyword, strength(footprints))
+    (:tones, [_, ..]) => set_once(edit @tones, keyword, rising_tones(operands))
     (:nest, [x, y, radius]) => set_once(edit @nest, keyword, disc(x, y, radius))
     (:patch, [name, x, y, radius, pieces]) => @add_patch(name, disc(x, y, radius), count(pieces))
     (:stone, [x, y, radius]) => @stones.push(disc(x, y, radius))
@@ -144,6 +148,7 @@ fn Draft.finish(self) -> Scene {
     seed: @seed else default_seed,
     ants: @ants else default_ants,
     strong: @strong else default_strong,
+    tones: @tones else default_tones,
     nest,
     patches: @patches,
     stones: @stones,
@@ -163,6 +168,12 @@ fn grid_size(width: Str, height: Str) -> GridSize {
 fn ant_count(word: Str) -> AntCount {
   number(word, 0, max_ants) catch mistake {
     fail Mistake { message: "{mistake.message}, which is the limit on ants" }
+  }
+}
+
+fn rising_tones(words: [Str]) -> Tones {
+  Tones.of(words.map(word => strength(word))) else fail Mistake {
+    message: "expected at most {max_tones} tones, each higher than the one before",
   }
 }
 

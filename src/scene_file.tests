@@ -7,6 +7,7 @@ const everything = """
   seed 9
   ants 50
   strong 3
+  tones 2 6 18
   nest 20 50 6  // on the left
   patch oak 180 50 8 300
   stone -4 40 12
@@ -27,6 +28,7 @@ test "reads every kind of line" {
     seed: 9,
     ants: 50,
     strong: 3,
+    tones: [2, 6, 18],
     nest: Disc { x: 20, y: 50, radius: 6 },
     patches: [Patch { name: "oak", area: Disc { x: 180, y: 50, radius: 8 }, pieces: 300 }],
     stones: [Disc { x: -4, y: 40, radius: 12 }],
@@ -44,7 +46,7 @@ test "reads every kind of line" {
 test "a nest and a period are enough" {
   parsed = parse(smallest)
   expect (parsed.size, parsed.seed, parsed.ants) == (Extent { width: 900, height: 600 }, 1, 8000)
-  expect parsed.strong == 5
+  expect parsed.strong == 5 and parsed.tones == [1, 3, 9, 27]
 }
 
 test "periods that name no color take six different ones in turn" {
@@ -75,9 +77,16 @@ test "a mistake in a line is reported with its number" {
     ("puddle 1 2 3 from 4 to 4", "a puddle has to dry after it appears"),
     (
       "rock 1 2 3",
-      "'rock' isn't one of size, seed, ants, strong, nest, patch, stone, puddle, period",
+      "'rock' isn't one of size, seed, ants, strong, tones, nest, patch, stone, puddle, period",
     ),
     ("nest 1 2 3", "there's already a 'nest' line"),
+    ("tones", "expected 'tones FOOTPRINTS...'"),
+    ("tones 0 1", "'0' isn't a whole number from 1 to 500"),
+    ("tones 1 501", "'501' isn't a whole number from 1 to 500"),
+    ("tones 1 2.5", "'2.5' isn't a whole number from 1 to 500"),
+    ("tones 3 9 9", "expected at most 8 tones, each higher than the one before"),
+    ("tones 9 3", "expected at most 8 tones, each higher than the one before"),
+    ("tones 1 2 3 4 5 6 7 8 9", "expected at most 8 tones, each higher than the one before"),
   )
   expect mistake_in(smallest + line) == Mistake { line: 3, message }
 }
@@ -91,6 +100,13 @@ test "a mistake in the whole scene has no line" {
     (smallest + "patch oak 900 5 3 1", "the center of patch 'oak' is outside the picture"),
   )
   expect mistake_in(text) == Mistake { line: none, message }
+}
+
+test "a scene may give one to eight tones, but only once" {
+  expect parse(smallest + "tones 500").tones == [500]
+  expect parse(smallest + "tones 1 2 3 4 5 6 7 500").tones == [1, 2, 3, 4, 5, 6, 7, 500]
+  expect mistake_in(smallest + "tones 1\ntones 2")
+    == Mistake { line: 4, message: "there's already a 'tones' line" }
 }
 
 test "two patches can't share a name" {
