@@ -3,6 +3,7 @@ import colors { Color }
 import shading { Rgb, Vec2, black, srgb }
 import ./geometry { Extent, Pixel }
 import ./ground { Ground, footprint }
+import ./scene { Strength }
 
 // The mean scent, in footprints, that shows at half of a tint's full brightness.
 const half_bright: F32 = 22
@@ -41,6 +42,21 @@ pub fn Exposure.glimpse(edit self, ground: Ground) {
     for x, scent in ground.scent[y] { row[x] += scent }
   })
 }
+
+// Whether the pixel is in the picture, and its mean scent is at least `tone` footprints.
+pub spec fn Exposure.reaches(self, pixel: Pixel, tone: Strength) -> Bool {
+  @size.contains(pixel) and @total_at(pixel) >= tone * footprint * @glimpses
+}
+
+// How far a pixel's total is above the least that reaches the tone. It's negative if it's below.
+pub fn Exposure.surplus(self, pixel: Pixel, tone: Strength) -> Int {
+  require @size.contains(pixel)
+  claim (result >= 0) == @reaches(pixel, tone)
+
+  @totals[pixel.y][pixel.x] - tone * footprint * @glimpses
+}
+
+pub fn Exposure.has_scent(self, pixel: Pixel) -> Bool { @totals[pixel.y][pixel.x] > 0 }
 
 // From 0 to 1.
 fn Exposure.brightness(self, pixel: Pixel) -> F32 {

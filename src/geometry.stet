@@ -8,6 +8,16 @@ pub data Pixel { x: Int, y: Int }
 pub data Extent { width: Length, height: Length }
 pub data Disc { x: Coordinate, y: Coordinate, radius: Length }
 
+// A place in a drawing, in hundredths of a pixel from the picture's top left corner.
+pub data Vertex { x: Int, y: Int }
+
+pub const units_per_pixel = 100
+
+pub fn Pixel.middle(self) -> Vertex {
+  half = units_per_pixel / 2
+  Vertex { x: @x * units_per_pixel + half, y: @y * units_per_pixel + half }
+}
+
 pub fn Pixel.point(self) -> Vec2 { vec2(F32(@x), F32(@y)) }
 
 pub fn Extent.pixels(self) -> Int { @width * @height }

@@ -1,4 +1,5 @@
 // Builds a ground for a test from a drawing.
+import ./exposure { Exposure }
 import ./geometry { Extent, Pixel }
 import ./ground { Ground, footprint }
 
@@ -13,4 +14,12 @@ pub fn sketched_ground(rows: [Str]) -> Ground {
   }
 
   sketched
+}
+
+// One glimpse of such a ground.
+pub fn sketched_exposure(rows: [Str]) -> Exposure {
+  sketched = sketched_ground(rows)
+  var exposure = Exposure.new(sketched.size)
+  exposure.glimpse(sketched)
+  exposure
 }

@@ -1,0 +1,111 @@
+// Traces the outlines of the pixels that reach a tone.
+import ./exposure { Exposure }
+import ./geometry { Extent, Pixel, Vertex, units_per_pixel }
+import ./scene { Strength }
+
+// An outline keeps this many units from each pixel's center, so that a viewer's rounding can't put
+// a center on the wrong side of it.
+const clearance = 5
+
+table Side | across: Int | down: Int {
+  top      | 0           | -1
+  right    | 1           | 0
+  bottom   | 0           | 1
+  left     | -1          | 0
+}
+
+table clockwise(side: Side) -> Side {
+  :top    => :right
+  :right  => :bottom
+  :bottom => :left
+  :left   => :top
+}
+
+fn counterclockwise(side: Side) -> Side { clockwise(clockwise(clockwise(side))) }
+
+fn neighbor(pixel: Pixel, side: Side) -> Pixel {
+  Pixel { x: pixel.x + side.across, y: pixel.y + side.down }
+}
+
+// A side of an inked pixel that has a clear pixel beyond it.
+data Edge { pixel: Pixel, side: Side }
+
+// Returns closed outlines that run clockwise around the ink, and the other way around its holes.
+pub fn outlines(exposure: Exposure, tone: Strength) -> List<List<Vertex>> {
+  rings(exposure, tone).map(ring => ring.map(edge => vertex_at(exposure, tone, edge)))
+}
+
+// The outermost pixels are repeated once outside the picture, and the outlines are then cut back to
+// it. So ink meets the border squarely, and fills the picture's corners.
+fn is_inked(exposure: Exposure, tone: Strength, pixel: Pixel) -> Bool {
+  -1 <= pixel.x <= exposure.size.width
+    and -1 <= pixel.y <= exposure.size.height
+    and exposure.surplus(nearest_in(exposure.size, pixel), tone) >= 0
+}
+
+fn nearest_in(size: Extent, pixel: Pixel) -> Pixel {
+  Pixel { x: pixel.x.clamp(0, size.width - 1), y: pixel.y.clamp(0, size.height - 1) }
+}
+
+fn all_edges(exposure: Exposure, tone: Strength) -> Set<Edge> {
+  var edges = Set<Edge>()
+  for y in -1..exposure.size.height + 1 {
+    for x in -1..exposure.size.width + 1 {
+      pixel = Pixel { x, y }
+      if not is_inked(exposure, tone, pixel) { continue }
+      for side in Side.all {
+        if not is_inked(exposure, tone, neighbor(pixel, side)) { edges.add(Edge { pixel, side }) }
+      }
+    }
+  }
+
+  edges
+}
+
+// Joins all the edges end to end.
+fn rings(exposure: Exposure, tone: Strength) -> List<List<Edge>> {
+  var unused = all_edges(exposure, tone), found = List<List<Edge>>()
+  while not unused.is_empty() { found.push(take_ring(exposure, tone, edit unused)) }
+  found
+}
+
+fn take_ring(exposure: Exposure, tone: Strength, edit unused: Set<Edge>) -> List<Edge> {
+  var ring = List<Edge>(), edge = unused.key_at(0)
+  while unused.swap_remove(edge) {
+    ring.push(edge)
+    edge = next_edge(exposure, tone, edge)
+  }
+
+  ring
+}
+
+// Walks on with the ink to the right. It turns right wherever it can, which keeps apart two pixels
+// that only touch at a corner.
+fn next_edge(exposure: Exposure, tone: Strength, edge: Edge) -> Edge {
+  ahead = neighbor(edge.pixel, clockwise(edge.side))
+  if not is_inked(exposure, tone, ahead) { return Edge { ..edge, side: clockwise(edge.side) } }
+  ahead_left = neighbor(ahead, edge.side)
+  if not is_inked(exposure, tone, ahead_left) { return Edge { ..edge, pixel: ahead } }
+  Edge { pixel: ahead_left, side: counterclockwise(edge.side) }
+}
+
+// Where the outline passes between the centers of an edge's two pixels.
+fn vertex_at(exposure: Exposure, tone: Strength, edge: Edge) -> Vertex {
+  (middle, distance) = (edge.pixel.middle(), ink_reach(exposure, tone, edge))
+  Vertex {
+    x: (middle.x + edge.side.across * distance).clamp(0, exposure.size.width * units_per_pixel),
+    y: (middle.y + edge.side.down * distance).clamp(0, exposure.size.height * units_per_pixel),
+  }
+}
+
+// How far from the inked pixel's center the scent falls to the tone, if it changes evenly on the
+// way to the clear pixel's. A pixel with no scent may be a stone or water, so ink stops at its
+// side.
+fn ink_reach(exposure: Exposure, tone: Strength, edge: Edge) -> Int {
+  clear = nearest_in(exposure.size, neighbor(edge.pixel, edge.side))
+  above = exposure.surplus(nearest_in(exposure.size, edge.pixel), tone)
+  below = -exposure.surplus(clear, tone)
+  if below <= 0 { return clearance }  // This edge is on the outside of a repeated pixel.
+  limit = if exposure.has_scent(clear) { units_per_pixel - clearance } else { units_per_pixel / 2 }
+  (units_per_pixel * above / (above + below)).clamp(clearance, limit)
+}
