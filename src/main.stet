@@ -1,8 +1,9 @@
-// trails SCENE FOLDER [--zoom N]
+// trails SCENE FOLDER [--zoom N] [--svg]
 import cli
 import io
 import system
 import ./colony { Colony, is_free }
+import ./drawing { Drawing }
 import ./exposure { Exposure, Film }
 import ./geometry { Pixel }
 import ./obstacles { is_on_soil }
@@ -17,6 +18,7 @@ data Options {
   scene: cli.File,
   folder: cli.File,
   zoom: Zoom = 1,  // paint the same trails N times as wide and high, for print
+  svg: Bool,       // also save trails.svg, with the trails as layers of ink on a clear background
 }
 
 Options is cli.Cli { scene as "SCENE", folder as "FOLDER" }
@@ -58,7 +60,7 @@ spec fn steps_in_first(scene: Scene, count: Int) -> Int {
   scene.periods.first_items(count).sum(period => period.steps)
 }
 
-fn run(scene: Scene, folder: Path, zoom: Zoom) {
+fn run(scene: Scene, folder: Path, zoom: Zoom, wants_svg: Bool) {
   proved require is_on_soil(scene, scene.nest.center())
 
   // No job that's too large is ever begun.
@@ -85,7 +87,7 @@ fn run(scene: Scene, folder: Path, zoom: Zoom) {
   }
 
   io.make_folders(folder)
-  var colony = Colony.new(scene), all_periods = Film.new(scene.size)
+  var colony = Colony.new(scene), all_periods = Film.new(scene.size), drawing = Drawing.new()
   for index, period in scene.periods {
     invariant colony.scene == scene and colony.step + 1 == steps_in_first(scene, index)
     invariant report.describe.calls.size == index and picture.ppm.calls.size == index
@@ -97,9 +99,11 @@ fn run(scene: Scene, folder: Path, zoom: Zoom) {
     film.add(exposure, period.tint)
     io.save("{folder}/period-{index + 1}.ppm", picture.ppm(colony, period.steps, film, zoom))
     io.write_stdout(report.describe(colony, index + 1, period))
+    if wants_svg { drawing.add_ink(index + 1, period, exposure, scene.tones) }
   }
 
   io.save("{folder}/all.ppm", picture.ppm(colony, colony.step + 1, all_periods, zoom))
+  if wants_svg { io.save("{folder}/trails.svg", drawing.svg(scene, zoom)) }
 }
 
 fn report_error(exit_code: u8, message: Str) -> u8 {
@@ -124,6 +128,9 @@ fn main() -> u8 {
     return report_error(2, "{problem}, and the largest zoom that fits is {largest_zoom}")
   }
 
-  run(scene, options.folder.path(), options.zoom) catch e { return report_error(3, "{e}") }
+  run(scene, options.folder.path(), options.zoom, options.svg) catch e {
+    return report_error(3, "{e}")
+  }
+
   0
 }

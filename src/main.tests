@@ -1,6 +1,9 @@
 // These tests run the real main on a simulated machine.
 import server/scenarios { CommandResult, read_file_bytes, run_command }
+import ./ground { Ground, footprint }
+import ./polygons { center_of, winding }
 import ./prints { Print }
+import ./sheets { Element }
 
 // Runs a test's commands on a machine where the file "scene" has this text.
 fn with_scene(text: Str, commands: fn()) {
@@ -304,5 +307,70 @@ test "no trail marks a stone, or water that stood throughout" (seed: u16) with s
     }
 
     expect marked > 100
+  })
+}
+
+fn saved_svg() -> Element {
+  Element.read(scenarios.read_file("out/trails.svg") else panic("trails.svg wasn't saved"))
+}
+
+test "trails.svg is only saved or replaced with --svg" with scenarios {
+  with_scene(quiet_scene, () => {
+    expect run_command("scene out").exit_code == 0 and read_file_bytes("out/trails.svg") is none
+    scenarios.write_file("out/trails.svg", "earlier")
+    expect run_command("scene out").exit_code == 0
+    expect scenarios.read_file("out/trails.svg") == "earlier"
+    expect run_command("scene out --svg --zoom 3").exit_code == 0
+    expect saved_svg().get("width") == "24"
+  })
+}
+
+test "a trails.svg that can't be saved exits with 3" with scenarios {
+  with_scene(quiet_scene, () => {
+    scenarios.write_file("out/trails.svg/in-the-way", "")
+    outcome = run_command("scene out --svg")
+    expect outcome.exit_code == 3 and outcome.stderr.contains("trails.svg")
+  })
+}
+
+// The first puddle stands for part of each period, and the other for all of the second.
+const showers = """
+  size 24 12
+  ants 300
+  nest 4 6 1
+  patch oak 19 6 2 60
+  stone 11 2 2
+  puddle 6 8 2 from 70 to 110
+  puddle 2 3 1 from 81
+  period first 81
+  """
+
+// The scent is added up here, with no exposure.
+test "just the pixels whose mean scent reaches a tone are inked" (seed: u16, steps: Steps)
+    with scenarios {
+  text = "{showers}\nperiod second {steps}\nseed {seed}\ntones 1 2 7 500"
+  scene = scene_file.parse(text)
+  with_scene(text, () => {
+    expect run_command("scene out --svg").exit_code == 0
+    var colony = Colony.new(scene)
+    for index, period in scene.periods {
+      var glimpses = List<Ground>()
+      for step in 1..=period.steps {
+        colony.advance()
+        if step % 8 == period.steps % 8 { glimpses.push(colony.ground) }
+      }
+
+      group = saved_svg().child("period-{index + 1}")
+      for tone in scene.tones {
+        id = "period-{index + 1}-tone-{tone}"
+        ink = if group.ids().has(id) { group.child(id).outlines() } else { [] }
+        for y in 0..12 {
+          for x in 0..24 {
+            mean = F64(glimpses.sum(ground => Int(ground.scent[y][x]))) / F64(glimpses.size)
+            expect winding(ink, center_of(x, y)) == Int(mean / footprint >= F64(tone))
+          }
+        }
+      }
+    }
   })
 }
