@@ -56,6 +56,15 @@ pub fn Exposure.surplus(self, pixel: Pixel, tone: Strength) -> Int {
   @totals[pixel.y][pixel.x] - tone * footprint * @glimpses
 }
 
+pub fn Exposure.count_reaching(self, tone: Strength) -> Int {
+  var count = 0
+  for y in 0..@size.height {
+    for x in 0..@size.width { count += Int(@surplus(Pixel { x, y }, tone) >= 0) }
+  }
+
+  count
+}
+
 pub fn Exposure.has_scent(self, pixel: Pixel) -> Bool { @totals[pixel.y][pixel.x] > 0 }
 
 // From 0 to 1.

@@ -99,7 +99,10 @@ fn run(scene: Scene, folder: Path, zoom: Zoom, wants_svg: Bool) {
     film.add(exposure, period.tint)
     io.save("{folder}/period-{index + 1}.ppm", picture.ppm(colony, period.steps, film, zoom))
     io.write_stdout(report.describe(colony, index + 1, period))
-    if wants_svg { drawing.add_ink(index + 1, period, exposure, scene.tones) }
+    if wants_svg {
+      io.write_stdout(report.describe_ink(exposure, scene.tones))
+      drawing.add_ink(index + 1, period, exposure, scene.tones)
+    }
   }
 
   io.save("{folder}/all.ppm", picture.ppm(colony, colony.step + 1, all_periods, zoom))

@@ -1,10 +1,11 @@
 // What's printed at the end of each period.
 import ./colony { Colony }
+import ./exposure { Exposure }
 import ./ground { footprint }
 import ./harvest { Tally }
 import ./links { is_chain }
 import ./geometry { Pixel }
-import ./scene { Period }
+import ./scene { Period, Tones }
 
 // `chain` is the number of pixels in a shortest chain to the nest, or none if the patch isn't
 // linked.
@@ -72,6 +73,12 @@ pub fn describe(colony: Colony, number: Int, period: Period) -> Text {
   }
 
   text
+}
+
+// The line that ends a period's report if its trails are inked.
+pub fn describe_ink(exposure: Exposure, tones: Tones) -> Text {
+  counts = tones.map(tone => "{exposure.count_reaching(tone)} at {tone}")
+  "  Inked pixels: {counts.join(", ")}.\n"
 }
 
 fn describe_finding(finding: Finding) -> Text {
