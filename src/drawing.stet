@@ -1,10 +1,15 @@
-// The trails as layers of ink in an SVG file.
+// The trails as layers of ink in an SVG file, with hidden guides above them.
+import colors { Color }
 import markup
 import ./contours
 import ./exposure { Exposure }
-import ./geometry { Extent, Vertex }
+import ./geometry { Disc, Extent, Vertex }
+import ./guides
 import ./picture { Zoom }
 import ./scene { Period, Scene, Tones }
+
+// This shows on a light page and on a dark one.
+const guide_gray = colors.rgb(0x80, 0x80, 0x80)
 
 // The groups of the periods so far.
 pub type Drawing { ink: List<Html> = [] }
@@ -33,10 +38,33 @@ pub fn Drawing.svg(self, scene: Scene, zoom: Zoom) -> Text {
   file: Html = """
     <svg xmlns="http://www.w3.org/2000/svg" viewBox="0 0 {width} {height}"
       width="{width * zoom}" height="{height * zoom}">
-    {@ink}</svg>
+    {@ink}{scene_guides(scene)}</svg>
 
     """
   file.xml()
+}
+
+fn scene_guides(scene: Scene) -> Html {
+  patches = scene.patches.map(patch => circle(patch.area, "<title>{patch.name}</title>"))
+  guide_group("guides", guide_gray, [circle(scene.nest, "")] + patches + scene.stones.map(obstacle))
+}
+
+fn guide_group(id: Str, color: Color, shapes: [Html]) -> Html {
+  """
+    <g id="{id}" display="none" fill="none" stroke="{color.text()}" stroke-width="0.5"
+      stroke-linecap="round" stroke-linejoin="round">
+    {shapes}</g>
+
+    """
+}
+
+fn circle(area: Disc, title: Html) -> Html {
+  Vertex { x, y } = area.center().middle()
+  "<circle cx=\"{in_pixels(x)}\" cy=\"{in_pixels(y)}\" r=\"{area.radius}\">{title}</circle>\n"
+}
+
+fn obstacle(area: Disc) -> Html {
+  "<polygon points=\"{points(guides.lumpy_outline(area))}\"/>\n"
 }
 
 fn points(vertices: [Vertex]) -> Text {

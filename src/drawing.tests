@@ -1,4 +1,4 @@
-import ./polygons { center_of, winding }
+import ./polygons { center_of, place_of, winding }
 import ./scene_file
 import ./sheets { Element }
 import ./sketches { sketched_exposure }
@@ -24,7 +24,7 @@ fn inked(lines: Str, rows: [Str], zoom: Zoom = 1) -> Element {
 
 test "each period has a titled group, with a path for each tone that's reached, lowest first" {
   svg = inked("period dry 1\nperiod wet 1\nperiod after 1", ["0139", "0000", "2200"])
-  expect svg.ids() == ["period-1", "period-2", "period-3"]
+  expect svg.ids() == ["period-1", "period-2", "period-3", "guides"]
   expect svg.children.filter_map(group => group.title()) == ["dry", "wet", "after"]
   expect svg.child("period-1").ids() == ["period-1-tone-1", "period-1-tone-3", "period-1-tone-9"]
   expect svg.child("period-2").ids().is_empty()
@@ -46,11 +46,34 @@ test "a zoom multiplies only the width and the height" {
   expect large.children == small.children
 }
 
-test "no period's name breaks the file" {
+test "no name breaks the file" {
   (name, title) = each(
     ("]]>--día", "]]&gt;--día"),
     ("</title>&amp;", "&lt;/title&gt;&amp;amp;"),
     ("a\u{fffe}\u{ffff}", "a\u{fffd}\u{fffd}"),
   )
-  expect inked("period {name} 1", ["0000"]).child("period-1").title() == title
+  svg = inked("period {name} 1\npatch {name} 3 0 1 5", ["0000"])
+  expect svg.child("period-1").title() == title and svg.child("guides").children[1].title() == title
+}
+
+test "the guides have the nest, each patch by its name, and each stone" {
+  lines = "patch oak 3 0 2 5\npatch elm 2 0 7 0\nstone -9 4 3\npuddle 1 0 1 from 0\nperiod dry 1"
+  [nest, oak, elm, stone] =
+    inked(lines, ["0000"]).child("guides").children else panic("there are four")
+  circles = [nest, oak, elm]
+  expect circles.map(shape => "{shape.name} {shape.get("cx")} {shape.get("cy")} {shape.get("r")}")
+    == ["circle 0.5 0.5 1", "circle 3.5 0.5 2", "circle 2.5 0.5 7"]
+  expect nest.title() is none and oak.title() == "oak" and elm.title() == "elm"
+  expect stone.name == "polygon"
+  expect stone.points() == guides.lumpy_outline(Disc { x: -9, y: 4, radius: 3 }).map(place_of)
+}
+
+test "guides are hidden and unfilled, and the ink is shown" {
+  for group in inked("period dry 1", ["0139"]).children {
+    if group.get("id").ends_with("guides") {
+      expect group.get("display") == "none" and group.get("fill") == "none"
+    } else {
+      expect group.attributes.keys() == ["id"]
+    }
+  }
 }

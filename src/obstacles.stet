@@ -13,13 +13,17 @@ const bulge: F32 = 0.25
 // No pixel of a stone or a puddle is further than this from its center, across or down.
 pub fn reach(area: Disc) -> u32 { u32(area.radius + area.radius / 4 + 1) }
 
-// How far inside the lumpy outline of a stone or a puddle a point is. It's negative outside.
+// How far the outline of a stone or a puddle is from its center, along a unit vector.
 // The lumps only go outward, so stones whose discs overlap make a wall with no gap.
+pub fn lumpy_radius(area: Disc, heading: Vec2) -> F32 {
+  lump = smoothstep(0.15, 0.85, noise(heading * 1.3 + area.center().point() * 0.37))
+  F32(area.radius) * (1 + bulge * lump)
+}
+
+// How far inside the lumpy outline of a stone or a puddle a point is. It's negative outside.
 pub fn depth(area: Disc, point: Vec2) -> F32 {
-  center = area.center().point()
-  offset = point - center
-  lump = smoothstep(0.15, 0.85, noise(offset.normalize_or_zero() * 1.3 + center * 0.37))
-  F32(area.radius) * (1 + bulge * lump) - offset.length()
+  offset = point - area.center().point()
+  lumpy_radius(area, offset.normalize_or_zero()) - offset.length()
 }
 
 // Whether the pixel is part of the stone or the puddle that was placed on this disc.

@@ -54,6 +54,8 @@ pub fn Element.outlines(self) -> List<List<Place>> {
   })
 }
 
+pub fn Element.points(self) -> List<Place> { places(@get("points")) }
+
 fn places(list: Str) -> List<Place> {
   list.words().map(word => {
     [some(x), some(y)] = word.split(',').map(part => part.to_float()) else panic("it's no point")

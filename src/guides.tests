@@ -1,0 +1,40 @@
+import ./geometry { Coordinate, Pixel }
+import ./polygons { Place, center_of, distance_to, place_of, winding }
+
+// Whether the pixel's center is on the right side of the outline, or else nearly on it.
+fn matches_ground(outline: List<Place>, area: Disc, x: Int, y: Int, slack: F64) -> Bool {
+  winding([outline], center_of(x, y)) == Int(obstacles.covers(area, Pixel { x, y }))
+    or distance_to(outline, center_of(x, y)) < slack
+}
+
+type SmallRadius = Int where 1 <= it <= 20
+
+test "a small stone's outline goes around just the ground that it blocks" (
+  x: Coordinate,
+  y: Coordinate,
+  radius: SmallRadius,
+) {
+  area = Disc { x, y, radius }
+  outline = lumpy_outline(area).map(place_of)
+  for down in -2 * radius..=2 * radius {
+    for across in -2 * radius..=2 * radius {
+      expect matches_ground(outline, area, x + across, y + down, 0.25)
+    }
+  }
+}
+
+// Rounding leaves steps of many pixels in the edge of a huge stone that's far from the origin.
+test "a huge stone's outline is within a pixel of the edge of the ground that it blocks" {
+  area = each(
+    Disc { x: 450, y: 5000, radius: 4000 },
+    Disc { x: -65_535, y: 300, radius: 60_000 },
+    Disc { x: 65_535, y: 65_535, radius: 65_535 },
+  )
+  outline = lumpy_outline(area).map(place_of)
+  expect outline.size < 2 * area.radius  // Most of the samples are left out.
+  for y in area.y - area.radius..area.y + area.radius by area.radius / 20 {
+    var x = area.x
+    while obstacles.covers(area, Pixel { x, y }) { x += 1 }
+    expect matches_ground(outline, area, x - 1, y, 1) and matches_ground(outline, area, x, y, 1)
+  }
+}
