@@ -1,18 +1,21 @@
 // The trails as layers of ink in an SVG file, with hidden guides above them.
 import colors { Color }
 import markup
+import ./colony { Colony }
 import ./contours
 import ./exposure { Exposure }
-import ./geometry { Disc, Extent, Vertex }
+import ./geometry { Disc, Extent, Pixel, Vertex }
 import ./guides
+import ./obstacles
 import ./picture { Zoom }
+import ./report
 import ./scene { Period, Scene, Tones }
 
 // This shows on a light page and on a dark one.
 const guide_gray = colors.rgb(0x80, 0x80, 0x80)
 
 // The groups of the periods so far.
-pub type Drawing { ink: List<Html> = [] }
+pub type Drawing { ink: List<Html> = [], period_guides: List<Html> = [] }
 
 pub fn Drawing.new() -> Drawing { Drawing {} }
 
@@ -33,12 +36,27 @@ pub fn Drawing.add_ink(edit self, number: Int, period: Period, exposure: Exposur
   @ink.push("<g id=\"period-{number}\"><title>{period.name}</title>\n{paths}</g>\n")
 }
 
+// The period is the one that the colony has just finished.
+pub fn Drawing.add_guides(edit self, number: Int, period: Period, colony: Colony) {
+  end = colony.step + 1
+  var shapes = colony.scene.puddles
+    .filter(puddle => obstacles.stands_during(puddle, end - period.steps, end))
+    .map(puddle => obstacle(puddle.area))
+  for patch, found in report.patch_chains(colony) {
+    if found is some(chain) {
+      shapes.push(chain_line(chain, colony.scene.patches[patch].name))
+    }
+  }
+
+  @period_guides.push(guide_group("period-{number}-guides", period.tint, shapes))
+}
+
 pub fn Drawing.svg(self, scene: Scene, zoom: Zoom) -> Text {
   Extent { width, height } = scene.size
   file: Html = """
     <svg xmlns="http://www.w3.org/2000/svg" viewBox="0 0 {width} {height}"
       width="{width * zoom}" height="{height * zoom}">
-    {@ink}{scene_guides(scene)}</svg>
+    {@ink}{scene_guides(scene)}{@period_guides}</svg>
 
     """
   file.xml()
@@ -65,6 +83,14 @@ fn circle(area: Disc, title: Html) -> Html {
 
 fn obstacle(area: Disc) -> Html {
   "<polygon points=\"{points(guides.lumpy_outline(area))}\"/>\n"
+}
+
+fn chain_line(chain: [Pixel], name: Str) -> Html {
+  var middles = chain.map(pixel => pixel.middle())
+
+  // A line with one point isn't drawn, but one that ends where it begins is drawn as a dot.
+  if middles.size == 1 { middles.push(middles[0]) }
+  "<polyline points=\"{points(middles)}\"><title>{name}</title></polyline>\n"
 }
 
 fn points(vertices: [Vertex]) -> Text {

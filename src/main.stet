@@ -102,6 +102,7 @@ fn run(scene: Scene, folder: Path, zoom: Zoom, wants_svg: Bool) {
     if wants_svg {
       io.write_stdout(report.describe_ink(exposure, scene.tones))
       drawing.add_ink(index + 1, period, exposure, scene.tones)
+      drawing.add_guides(index + 1, period, colony)
     }
   }
 

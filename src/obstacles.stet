@@ -58,6 +58,14 @@ fn stands(puddle: Puddle, step: Int) -> Bool {
   if puddle.dries is some(dries) { puddle.appears <= step < dries } else { puddle.appears <= step }
 }
 
+// Whether the puddle stands at any of the steps `start..end`.
+pub fn stands_during(puddle: Puddle, start: Int, end: Int) -> Bool {
+  claim result == any step in start..end { is_scheduled(puddle, step) }
+
+  earliest = max(puddle.appears, start)
+  earliest < end and stands(puddle, earliest)
+}
+
 // Whether a puddle appears or dries as this step begins.
 pub fn change_at(scene: Scene, step: Int) -> Bool {
   claim if not result {

@@ -24,6 +24,22 @@ pub spec fn links_patch(chain: [Pixel], colony: Colony, patch: Size) -> Bool {
     )
 }
 
+// Returns the chain that links each patch, in the scene's order, or none if it isn't linked.
+pub fn patch_chains(colony: Colony) -> List<List<Pixel>?> {
+  claim result.size == colony.scene.patches.size
+  claim every patch, found in result {
+    if found is some(chain) {
+      links_patch(chain, colony, patch)
+    } else {
+      every chain: List<Pixel> { not links_patch(chain, colony, patch) }
+    }
+  }
+
+  scene = colony.scene
+  areas = scene.patches.map(patch => patch.area)
+  links.find_chains(colony.ground, scene.strong * footprint, scene.nest, areas)
+}
+
 // Returns a finding for each patch, in the scene's order.
 pub fn survey(colony: Colony) -> List<Finding> {
   claim result.size == colony.scene.patches.size
@@ -50,10 +66,8 @@ pub fn survey(colony: Colony) -> List<Finding> {
       == colony.scene.patches[patch].pieces
   }
 
-  scene = colony.scene
-  areas = scene.patches.map(patch => patch.area)
-  chains = links.find_chains(colony.ground, scene.strong * footprint, scene.nest, areas)
-  List.filled_by(areas.size, patch => Finding {
+  chains = patch_chains(colony)
+  List.filled_by(chains.size, patch => Finding {
     chain: chains[patch].map(chain => chain.size),
     pieces: colony.harvest.tally(patch),
   })
