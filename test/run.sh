@@ -26,6 +26,7 @@ expect_text err 'no such file or folder'
 
 expect_exit 0 "$PROGRAM" --help
 expect_text out usage
+expect_text out --svg
 
 # The sample scene, at its real size.
 sample="$(dirname "$0")/../scenes/puddle.txt"
@@ -35,14 +36,22 @@ grep mango: out | tail -n 1 > mango
 expect_text mango 'Pieces: 0 at the patch, 0 carried, 1500 in the nest.'
 [ "$(ls first | tr '\n' ' ')" = 'all.ppm period-1.ppm period-2.ppm period-3.ppm ' ]
 
+# With --svg, it gains a line for each period and one file, and nothing else changes.
+mv out first.txt
+expect_exit 0 "$PROGRAM" "$sample" inked --svg
+[ "$(sed -n 7p out)" = '  Inked pixels: 94217 at 1, 49083 at 3, 22475 at 9, 8572 at 27.' ]
+sed '7d; 15d; 22d' out | diff first.txt -
+[ "$(wc -c < inked/trails.svg)" -lt 5000000 ]
+diff -r -x trails.svg first inked
+
 # The same scene gives the same result, on one core as on many. Another seed gives another.
 sed 's/^\(period .*\) 2400/\1 300/' "$sample" > short
 one_core=
 if command -v taskset > /dev/null; then
   one_core="taskset -c $(taskset -pc $$ | sed 's/.*: *//; s/[-,].*//')"
 fi
-"$PROGRAM" short many > many.txt
-$one_core "$PROGRAM" short one > one.txt
+"$PROGRAM" short many --svg > many.txt
+$one_core "$PROGRAM" short one --svg > one.txt
 diff many.txt one.txt
 diff -r many one
 sed 's/^seed .*/seed 2/' short > reseeded
@@ -62,14 +71,17 @@ puddle 65535 65535 65535 from 590 to 4294967295
 period all 600
 SCENE
   expect_exit 0 "$PROGRAM" extreme pictures
+  expect_exit 0 "$PROGRAM" extreme pictures --svg
 done
 expect_exit 0 "$PROGRAM" extreme pictures --zoom 100
 
 # A job that's too large prints nothing, and makes no folder.
 expect_refused() {
-  expect_exit "$1" "$PROGRAM" "$2" refused --zoom 100
-  expect_text err "$3"
-  if [ -s out ] || [ -e refused ]; then echo "$2 was refused, but wrote something"; exit 1; fi
+  for option in '' --svg; do
+    expect_exit "$1" "$PROGRAM" "$2" refused --zoom 100 $option
+    expect_text err "$3"
+    if [ -s out ] || [ -e refused ]; then echo "$2 was refused, but wrote something"; exit 1; fi
+  done
 }
 
 expect_refused 2 "$sample" '200000000 pixels in a picture, and the largest zoom that fits is 19'
