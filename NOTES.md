@@ -60,8 +60,8 @@ None.
   a trail rings stays clear, and a trail on the border is inked out to the edge.
 - The ink's outline passes between two pixels' centers where the scent falls to the tone, but at
   least 0.05 pixels from each. It goes at most halfway to a pixel with no scent, such as a stone's.
-- Guides are half a pixel wide. A period's have its color, and the rest are gray. Each stone and
-  puddle has its whole outline, even where it overlaps another or lies outside the picture.
+- Guides are half a pixel wide. A period's are a darker shade of its color, and the rest are gray.
+- Each stone and puddle has its whole outline, even where it overlaps another or leaves the picture.
 - The guide for a chain of one pixel is a dot.
 - XML forbids U+FFFE and U+FFFF, so a name that has either is titled with U+FFFD in its place.
 - `trails.svg` is saved last, after the pictures and the report.

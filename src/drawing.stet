@@ -48,7 +48,7 @@ pub fn Drawing.add_guides(edit self, number: Int, period: Period, colony: Colony
     }
   }
 
-  @period_guides.push(guide_group("period-{number}-guides", period.tint, shapes))
+  @period_guides.push(guide_group("period-{number}-guides", darkened(period.tint), shapes))
 }
 
 pub fn Drawing.svg(self, scene: Scene, zoom: Zoom) -> Text {
@@ -65,6 +65,11 @@ pub fn Drawing.svg(self, scene: Scene, zoom: Zoom) -> Text {
 fn scene_guides(scene: Scene) -> Html {
   patches = scene.patches.map(patch => circle(patch.area, "<title>{patch.name}</title>"))
   guide_group("guides", guide_gray, [circle(scene.nest, "")] + patches + scene.stones.map(obstacle))
+}
+
+// A guide in its period's own color would be lost on that period's ink.
+fn darkened(tint: Color) -> Color {
+  colors.rgb(tint.red() / 2, tint.green() / 2, tint.blue() / 2)
 }
 
 fn guide_group(id: Str, color: Color, shapes: [Html]) -> Html {

@@ -580,5 +580,6 @@ test "a period's guides have just the chains that are reported" with scenarios {
     expect home.points() == [center_of(1, 0), center_of(1, 0)]
     [puddle, chain] = svg.child("period-2-guides").children else panic("one patch is linked")
     expect puddle.name == "polygon" and chain == home
+    expect svg.child("period-2-guides").get("stroke") == "#176278"
   })
 }
