@@ -1,4 +1,6 @@
 // Traces the outlines of the pixels that reach a tone.
+part proofs/contours
+
 import ./exposure { Exposure }
 import ./geometry { Extent, Pixel, Vertex, units_per_pixel }
 import ./scene { Strength }
@@ -38,6 +40,8 @@ pub fn outlines(exposure: Exposure, tone: Strength) -> List<List<Vertex>> {
 // The outermost pixels are repeated once outside the picture, and the outlines are then cut back to
 // it. So ink meets the border squarely, and fills the picture's corners.
 fn is_inked(exposure: Exposure, tone: Strength, pixel: Pixel) -> Bool {
+  claim result == has_ink(exposure, tone, pixel.x, pixel.y)
+
   -1 <= pixel.x <= exposure.size.width
     and -1 <= pixel.y <= exposure.size.height
     and exposure.surplus(nearest_in(exposure.size, pixel), tone) >= 0
@@ -48,30 +52,90 @@ fn nearest_in(size: Extent, pixel: Pixel) -> Pixel {
 }
 
 fn all_edges(exposure: Exposure, tone: Strength) -> Set<Edge> {
+  claim every edge: Edge { result.has(edge) == is_edge(exposure, tone, edge) }
+
   var edges = Set<Edge>()
   for y in -1..exposure.size.height + 1 {
+    invariant every edge: Edge {
+      edges.has(edge) == (is_edge(exposure, tone, edge) and edge.pixel.y < y)
+    }
+
     for x in -1..exposure.size.width + 1 {
-      pixel = Pixel { x, y }
-      if not is_inked(exposure, tone, pixel) { continue }
-      for side in Side.all {
-        if not is_inked(exposure, tone, neighbor(pixel, side)) { edges.add(Edge { pixel, side }) }
+      invariant every edge: Edge {
+        is_before = edge.pixel.y < y or (edge.pixel.y == y and edge.pixel.x < x)
+        edges.has(edge) == (is_edge(exposure, tone, edge) and is_before)
       }
+
+      pixel = Pixel { x, y }
+      if is_inked(exposure, tone, pixel) { add_edges(exposure, tone, pixel, edit edges) }
     }
   }
 
   edges
 }
 
+fn add_edges(exposure: Exposure, tone: Strength, pixel: Pixel, edit edges: Set<Edge>) {
+  proved require has_ink(exposure, tone, pixel.x, pixel.y)
+  claim every edge: Edge {
+    edges.has(edge)
+      == ((old edges).has(edge) or (edge.pixel == pixel and is_edge(exposure, tone, edge)))
+  }
+
+  for index, side in Side.all {
+    invariant every edge: Edge {
+      is_done = edge.pixel == pixel and Int(edge.side) < index
+      edges.has(edge) == ((old edges).has(edge) or (is_done and is_edge(exposure, tone, edge)))
+    }
+
+    if not is_inked(exposure, tone, neighbor(pixel, side)) { edges.add(Edge { pixel, side }) }
+  }
+}
+
 // Joins all the edges end to end.
 fn rings(exposure: Exposure, tone: Strength) -> List<List<Edge>> {
+  claim every ring in result { is_ring(exposure, tone, ring) }
+  claim every edge: Edge { uses_of(edge, result) == Int(is_edge(exposure, tone, edge)) }
+
   var unused = all_edges(exposure, tone), found = List<List<Edge>>()
-  while not unused.is_empty() { found.push(take_ring(exposure, tone, edit unused)) }
+  while not unused.is_empty() {
+    invariant has_whole_rings(exposure, tone, unused)
+    invariant every ring in found { is_ring(exposure, tone, ring) }
+    invariant every edge: Edge {
+      uses_of(edge, found) + Int(unused.has(edge)) == Int(is_edge(exposure, tone, edge))
+    }
+
+    found.push(take_ring(exposure, tone, edit unused))
+  }
+
   found
 }
 
 fn take_ring(exposure: Exposure, tone: Strength, edit unused: Set<Edge>) -> List<Edge> {
-  var ring = List<Edge>(), edge = unused.key_at(0)
+  proved require not unused.is_empty() and has_whole_rings(exposure, tone, unused)
+  claim is_ring(exposure, tone, result) and has_whole_rings(exposure, tone, unused)
+  claim every edge: Edge {
+    result.count_of(edge) + Int(unused.has(edge)) == Int((old unused).has(edge))
+  }
+
+  start = unused.key_at(0)
+  var ring = List<Edge>(), edge = start
   while unused.swap_remove(edge) {
+    invariant every other: Edge {
+      ring.count_of(other) + Int(unused.has(other)) == Int((old unused).has(other))
+    }
+
+    invariant every i in 1..ring.size { leads_to(exposure, tone, ring[i - 1], ring[i]) }
+    invariant if ring.last() is some(last) {
+      ring[0] == start and leads_to(exposure, tone, last, edge) and not unused.has(last)
+    } else {
+      edge == start and unused.has(start) and has_whole_rings(exposure, tone, unused)
+    }
+
+    invariant unused.has(edge) or edge == start
+    invariant every from: Edge, to: Edge {
+      if unused.has(from) and leads_to(exposure, tone, from, to) { unused.has(to) or to == start }
+    }
+
     ring.push(edge)
     edge = next_edge(exposure, tone, edge)
   }
@@ -82,6 +146,9 @@ fn take_ring(exposure: Exposure, tone: Strength, edit unused: Set<Edge>) -> List
 // Walks on with the ink to the right. It turns right wherever it can, which keeps apart two pixels
 // that only touch at a corner.
 fn next_edge(exposure: Exposure, tone: Strength, edge: Edge) -> Edge {
+  proved require is_edge(exposure, tone, edge)
+  claim leads_to(exposure, tone, edge, result)
+
   ahead = neighbor(edge.pixel, clockwise(edge.side))
   if not is_inked(exposure, tone, ahead) { return Edge { ..edge, side: clockwise(edge.side) } }
   ahead_left = neighbor(ahead, edge.side)
