@@ -32,9 +32,49 @@ fn neighbor(pixel: Pixel, side: Side) -> Pixel {
 // A side of an inked pixel that has a clear pixel beyond it.
 data Edge { pixel: Pixel, side: Side }
 
+// Whether the line from `upper` runs down past the pixel's center, to the left of it.
+spec fn descends_left_of(upper: Vertex, lower: Vertex, pixel: Pixel) -> Bool {
+  (x, y) = (100 * pixel.x + 50, 100 * pixel.y + 50)
+  upper.y <= y < lower.y
+    and (lower.x - upper.x) * (y - upper.y) < (x - upper.x) * (lower.y - upper.y)
+}
+
+spec fn crossing(from: Vertex, to: Vertex, pixel: Pixel) -> Int {
+  Int(descends_left_of(to, from, pixel)) - Int(descends_left_of(from, to, pixel))
+}
+
+// How many times a closed outline goes clockwise around the pixel's center.
+pub spec fn turns_around(outline: [Vertex], pixel: Pixel) -> Int {
+  last = outline.last() else return 0
+  crossing(last, outline[0], pixel) + crossings_along(outline, pixel)
+}
+
+spec fn crossings_along(line: [Vertex], pixel: Pixel) -> Int {
+  if line.size < 2 { return 0 }
+  last = line.size - 1
+  crossings_along(line[..last], pixel) + crossing(line[last - 1], line[last], pixel)
+}
+
 // Returns closed outlines that run clockwise around the ink, and the other way around its holes.
 pub fn outlines(exposure: Exposure, tone: Strength) -> List<List<Vertex>> {
-  rings(exposure, tone).map(ring => ring.map(edge => vertex_at(exposure, tone, edge)))
+  // They go once around the center of each pixel that reaches the tone, and around no other's.
+  claim every pixel: Pixel {
+    if exposure.size.contains(pixel) {
+      result.sum(outline => turns_around(outline, pixel)) == Int(exposure.reaches(pixel, tone))
+    }
+  }
+
+  found = rings(exposure, tone)
+  traced = found.map(ring => ring.map(edge => vertex_at(exposure, tone, edge)))
+  prove every pixel: Pixel {
+    if exposure.size.contains(pixel) {
+      traced.sum(outline => turns_around(outline, pixel)) == Int(exposure.reaches(pixel, tone))
+    }
+  } by {
+    if exposure.size.contains(pixel) { wind_around_the_ink(exposure, tone, found, traced, pixel) }
+  }
+
+  traced
 }
 
 // The outermost pixels are repeated once outside the picture, and the outlines are then cut back to
@@ -158,6 +198,8 @@ fn next_edge(exposure: Exposure, tone: Strength, edge: Edge) -> Edge {
 
 // Where the outline passes between the centers of an edge's two pixels.
 fn vertex_at(exposure: Exposure, tone: Strength, edge: Edge) -> Vertex {
+  claim lies_on(result, edge, exposure.size)
+
   (middle, distance) = (edge.pixel.middle(), ink_reach(exposure, tone, edge))
   Vertex {
     x: (middle.x + edge.side.across * distance).clamp(0, exposure.size.width * units_per_pixel),
@@ -169,6 +211,8 @@ fn vertex_at(exposure: Exposure, tone: Strength, edge: Edge) -> Vertex {
 // way to the clear pixel's. A pixel with no scent may be a stone or water, so ink stops at its
 // side.
 fn ink_reach(exposure: Exposure, tone: Strength, edge: Edge) -> Int {
+  claim 5 <= result <= 95
+
   clear = nearest_in(exposure.size, neighbor(edge.pixel, edge.side))
   above = exposure.surplus(nearest_in(exposure.size, edge.pixel), tone)
   below = -exposure.surplus(clear, tone)
