@@ -57,6 +57,9 @@ pub fn Exposure.surplus(self, pixel: Pixel, tone: Strength) -> Int {
 }
 
 pub fn Exposure.count_reaching(self, tone: Strength) -> Int {
+  claim result == range_list(0, @size.height)
+    .sum(y => range_list(0, @size.width).count(x => @reaches(Pixel { x, y }, tone)))
+
   var count = 0
   for y in 0..@size.height {
     for x in 0..@size.width { count += Int(@surplus(Pixel { x, y }, tone) >= 0) }

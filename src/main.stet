@@ -9,7 +9,7 @@ import ./geometry { Pixel }
 import ./obstacles { is_on_soil }
 import ./picture { Zoom }
 import ./report
-import ./scene { Period, Scene }
+import ./scene { Period, Scene, Strength }
 import ./scene_file
 
 // Develops pictures of the trails that leafcutter ants lay in SCENE, saves them in FOLDER, and
@@ -41,6 +41,11 @@ fn run_period(edit colony: Colony, period: Period) -> Exposure {
     if result.total_at(pixel) != 0 {
       any step in old colony.step + 1..=colony.step { is_free(colony.scene, step, pixel) }
     }
+  }
+
+  // Nor is such a pixel inked.
+  claim every pixel: Pixel, tone: Strength {
+    if result.reaches(pixel, tone) { result.total_at(pixel) != 0 }
   }
 
   var exposure = Exposure.new(colony.scene.size)
@@ -86,11 +91,29 @@ fn run(scene: Scene, folder: Path, zoom: Zoom, wants_svg: Bool) {
         == if scene.periods.get(index) is some(period) { period.steps } else { colony.step + 1 }
   }
 
+  // With --svg, each period is inked and counted from its own exposure.
+  claim before Drawing.add_ink(_, number, period, exposure, tones) {
+    number == report.describe.calls.size
+      and scene.periods.get(number - 1) == period
+      and tones == scene.tones
+      and last run_period(_, period) returned exposure
+      and report.describe_ink(exposure, tones) called
+  }
+
+  claim if succeeds and wants_svg { Drawing.add_ink.calls.size == scene.periods.size }
+
+  // Without it, only the pictures are saved, and the report counts no ink.
+  claim if not wants_svg {
+    io.save.calls.size == picture.ppm.calls.size and report.describe_ink never called
+  }
+
   io.make_folders(folder)
   var colony = Colony.new(scene), all_periods = Film.new(scene.size), drawing = Drawing.new()
   for index, period in scene.periods {
     invariant colony.scene == scene and colony.step + 1 == steps_in_first(scene, index)
     invariant report.describe.calls.size == index and picture.ppm.calls.size == index
+    invariant io.save.calls.size == index
+    invariant if wants_svg { Drawing.add_ink.calls.size == index }
 
     exposure = run_period(edit colony, period)
     all_periods.add(exposure, period.tint)
