@@ -96,10 +96,6 @@ fn all_edges(exposure: Exposure, tone: Strength) -> Set<Edge> {
 
   var edges = Set<Edge>()
   for y in -1..exposure.size.height + 1 {
-    invariant every edge: Edge {
-      edges.has(edge) == (is_edge(exposure, tone, edge) and edge.pixel.y < y)
-    }
-
     for x in -1..exposure.size.width + 1 {
       invariant every edge: Edge {
         is_before = edge.pixel.y < y or (edge.pixel.y == y and edge.pixel.x < x)
@@ -138,8 +134,6 @@ fn rings(exposure: Exposure, tone: Strength) -> List<List<Edge>> {
 
   var unused = all_edges(exposure, tone), found = List<List<Edge>>()
   while not unused.is_empty() {
-    invariant has_whole_rings(exposure, tone, unused)
-    invariant every ring in found { is_ring(exposure, tone, ring) }
     invariant every edge: Edge {
       uses_of(edge, found) + Int(unused.has(edge)) == Int(is_edge(exposure, tone, edge))
     }

@@ -112,8 +112,6 @@ fn run(scene: Scene, folder: Path, zoom: Zoom, wants_svg: Bool) {
   for index, period in scene.periods {
     invariant colony.scene == scene and colony.step + 1 == steps_in_first(scene, index)
     invariant report.describe.calls.size == index and picture.ppm.calls.size == index
-    invariant io.save.calls.size == index
-    invariant if wants_svg { Drawing.add_ink.calls.size == index }
 
     exposure = run_period(edit colony, period)
     all_periods.add(exposure, period.tint)

@@ -106,14 +106,10 @@ proof fn one_crossing(
 
   // A side that passes the center's level has its upper end on that level.
   level = 100 * pixel.y + 50
-  prove (end.y <= level < start.y) == (to.side == :left and to.pixel.y == pixel.y) by {
-    cases from.side
-  }
+  prove (end.y <= level < start.y) == (to.side == :left and to.pixel.y == pixel.y)
+  prove (start.y <= level < end.y) == (from.side == :right and from.pixel.y == pixel.y)
 
-  prove (start.y <= level < end.y) == (from.side == :right and from.pixel.y == pixel.y) by {
-    cases from.side
-  }
-
+  // So that end decides whether it passes to the left, on the way up or on the way down.
   descent_from_level(end, start, pixel)
   descent_from_level(start, end, pixel)
 }
