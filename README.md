@@ -8,6 +8,7 @@ fades. Each period of the story gets its own color, so old and new routes can be
     stet release -o out/trails
     out/trails scenes/puddle.txt out/pictures
     out/trails scenes/puddle.txt out/print --zoom 4
+    out/trails scenes/puddle.txt out/layers --svg
 
 That takes 5 to 20 seconds, and saves a long exposure of each period (`period-1.ppm`,
 `period-2.ppm` and so on) and one of them all (`all.ppm`), where routes that several periods shared
@@ -23,8 +24,8 @@ A run replaces pictures of the same names, and never removes an earlier run's ot
 scene loses a period, the old last picture stays in the folder.
 
 It exits with 1 for a mistake in the scene, 2 for a wrong command line or a scene that can't be
-read, and 3 if a picture or the report can't be written. A job that's over one of these limits is
-refused before any work, and writes nothing:
+read, and 3 if a picture, `trails.svg` or the report can't be written. A job that's over one of these
+limits is refused before any work, and writes nothing:
 
 | At most | Or else |
 |-|-|
@@ -32,6 +33,28 @@ refused before any work, and writes nothing:
 | 1000000 ants | It exits with 1, and names the `ants` line |
 | 200000000 pixels in a zoomed picture | It exits with 2, and gives the largest zoom that fits, which is 19 for the sample |
 | `--zoom 100` | It exits with 2 |
+
+## Layers for your own pages
+
+`--svg` also saves `trails.svg`, which has the trails as vector shapes on a transparent background.
+The sample's is about 3 MB. Its view box is the grid, where pixel (x, y) is the square from (x, y) to
+(x+1, y+1), and `--zoom` multiplies only its width and height. A run without `--svg` leaves an
+earlier `trails.svg` alone.
+
+The trails are inked in flat tones, as in a screen print. A pixel reaches a tone if its mean scent
+over the period's exposure is at least that many footprints, even if it's under the nest or the
+leaves, or was flooded for part of the period. These are the file's groups, from the bottom up:
+
+| Group | What it has |
+|-|-|
+| `period-1` and so on, titled with the period's name | A path such as `period-1-tone-9` for each tone that's reached, lowest first, in the period's color at opacity 0.35 |
+| `guides` | The circles of the nest and the patches, and the stones' outlines |
+| `period-1-guides` and so on | The outline of each puddle that stood at any step of the period, and a line along each linked patch's chain |
+
+Guides are thin lines to draw over, and are hidden until you turn their groups on. A patch's circle
+and chains are titled with its name. Each period's report also ends with a count for each tone:
+
+      Inked pixels: 94217 at 1, 49083 at 3, 22475 at 9, 8572 at 27.
 
 ## A scene
 
@@ -50,6 +73,7 @@ least one period. Places are in pixels from the top left, and a name is one word
 | `ants COUNT` | 8000 if it's left out. More make a denser, brighter network |
 | `seed NUMBER` | 1 if it's left out. Another seed grows another network |
 | `strong FOOTPRINTS` | How much scent a pixel needs to be part of a link, from 1 to 500. 5 if it's left out |
+| `tones FOOTPRINTS...` | The tones for `--svg`: one to eight whole numbers from 1 to 500, each higher than the one before. `1 3 9 27` if it's left out |
 
 A footprint is the scent that an ant lays in one step, and an ant with a leaf lays two. A run takes
 about 75 bytes of memory for each pixel of the grid, and 6 for each pixel of a zoomed picture. On
@@ -81,6 +105,10 @@ Proved, for every scene and every step that finishes:
 - A period's exposure takes a look at the period's last step and at every eighth one before it, back
   to its start. It holds no scent where a stone or water stood for the whole period. Each period's
   picture is painted for that period's steps, and the last picture for them all.
+- With `--svg`, each period is inked and counted from its own exposure. A tone's outlines enclose a
+  pixel's center if, and only if, that pixel reached the tone, and the count is of just those pixels.
+  So none is inked where a stone or water stood for the whole period. Writing the outlines into the
+  file, and the counts into the report, is only tested, by reading them back.
 - No job that's over the limits is begun, and one that's refused has made no folder or picture. The
   largest zoom that fits is worked out exactly. That a job within the limits is accepted, and what a
   refusal prints, is only tested.
@@ -91,6 +119,10 @@ ground that they block to within a pixel, that a puddle shows only in pictures o
 it shows on the nest and the leaves without hiding them, and that each patch is cut back as its own
 pieces go. Nothing checks the textures, or that the trails look like veins.
 
+The rest of `trails.svg` is only tested: that outlines are smooth, join pixels at their sides and not
+at their corners, and reach the border, which guides there are and where, and that odd names don't
+break the file. So is that neither `--svg` nor `tones` changes the pictures or the report's other lines.
+
 Also only tested: that the scene is read as you wrote it, the exit codes, and that a scene gives the
 same result on one core as on several. That the program never panics isn't proved: arithmetic and
 indexes are checked at run time.
@@ -100,5 +132,6 @@ indexes are checked at run time.
 `src/colony.stet` takes one step of the simulation and has the main claims. It uses `obstacles`,
 `ground` (scent) and `harvest` (leaf pieces), and each ant's `errand` (its goal) and `ant` (its
 steering). `links` and `report` make the report, and `exposure`, `scenery` and `picture` the pictures.
-The tests share three helpers: `sketches` draws a ground, `prints` reads a picture back, and
-`plain_links` is the plain search.
+`drawing` makes `trails.svg` from `contours` (the ink, whose lemmas are in `src/proofs`) and `guides`.
+The tests share five helpers: `sketches` draws a ground, `prints` reads a picture back, `sheets` reads
+an SVG file back, `polygons` measures outlines, and `plain_links` is the plain search.
