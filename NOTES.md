@@ -1,7 +1,9 @@
 # Notes
 
 ## Open questions about the spec
-None.
+- Should `despeckle` ink over a small stone or puddle that a trail rings? Its ticket fills every pixel
+  of a pinhole, but rule 11 keeps ink off a stone, and off water that stood throughout. The rule is
+  kept: those pixels stay clear, and the rest of the pinhole is filled.
 
 ## Rules that must always hold
 1. No ant walks through a stone or standing water.
@@ -16,11 +18,14 @@ None.
    on open ground.
 9. Water that stood for a whole exposure shows wherever it blocked the ants, unless a stone is there.
 10. A refused job writes nothing.
-11. A pixel's center is inside a tone's path if, and only if, that pixel reached that tone in that
-    period. So none is inked where a stone or water stood throughout, and the report counts just the
-    inked ones.
-12. Neither `--svg` nor `tones` changes a byte of the PPM pictures, or any other line of the report.
+11. A pixel's center is inside a tone's path if, and only if, that pixel counts as reaching that tone
+    in that period, once specks are dropped and then pinholes filled. None is inked where a stone or
+    water stood throughout, and the report counts just the inked ones.
+12. None of `--svg`, `tones` and `despeckle` changes a byte of the PPM pictures, or any line of the
+    report but the counts of inked pixels.
 13. The same scene and zoom always give the same `trails.svg`.
+14. Without a `despeckle` line, or with `despeckle 0`, nothing is cleaned: just the pixels whose scent
+    reached a tone are inked.
 
 ## Other rules
 - Stones and puddles are lumpy. They swell up to a quarter past their radius, and may lie partly or
@@ -57,9 +62,13 @@ None.
 - A zoomed shore is a smooth curve, as a stone's edge is, and doesn't follow the grid's squares. So
   the outer part of a blocked pixel on the shore may look dry.
 - Inked pixels that share a side are joined, and two that only touch at a corner aren't. Ground that
-  a trail rings stays clear, and a trail on the border is inked out to the edge.
+  a trail rings stays clear unless it's a pinhole, and a trail on the border is inked out to the edge.
 - The ink's outline passes between two pixels' centers where the scent falls to the tone, but at
   least 0.05 pixels from each. It goes at most halfway to a pixel with no scent, such as a stone's.
+- A pinhole's size includes its pixels that a stone or water keeps clear. Its other pixels are filled
+  even if stones wall them in, and are outlined as if they had only just reached the tone.
+- Water stood throughout on a pixel if some puddle covered it at each step of the period, even if no
+  one puddle did. A pixel that was dry for a single step can be filled.
 - Guides are half a pixel wide. A period's are a darker shade of its color, and the rest are gray.
 - Each stone and puddle has its whole outline, even where it overlaps another or leaves the picture.
 - The guide for a chain of one pixel is a dot.
