@@ -2,10 +2,12 @@ import random
 import vectors { vec2 }
 import ./ground { footprint }
 import ./polygons { Place, center_of, distance_to, place_of, winding }
+import ./scene { Strength }
 import ./sketches { sketched_exposure, sketched_ground }
 
 fn traced(rows: [Str], tone: Strength) -> List<List<Place>> {
-  outlines(sketched_exposure(rows), tone).map(outline => outline.map(place_of))
+  exposure = sketched_exposure(rows)
+  outlines(Ink.new(exposure, tone), exposure).map(outline => outline.map(place_of))
 }
 
 type Small = Int where 1 <= it <= 9
@@ -79,7 +81,7 @@ test "a straight trail has a straight outline at any slant" {
 
   var exposure = Exposure.new(ground.size)
   exposure.glimpse(ground)
-  [outline] = outlines(exposure, 5) else panic("the trail is in one piece")
+  [outline] = outlines(Ink.new(exposure, 5), exposure) else panic("the trail is in one piece")
   for place in outline.map(place_of).filter(place => 0 < place.x < 30 and 0 < place.y < 30) {
     // Enlarged eight times, it strays by less than one dot.
     expect ((place - vec2(15.0, 15.0)).dot(normal).abs() - 3).abs() < 0.125

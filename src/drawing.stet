@@ -6,10 +6,11 @@ import ./contours
 import ./exposure { Exposure }
 import ./geometry { Disc, Extent, Pixel, Vertex }
 import ./guides
+import ./ink { Ink }
 import ./obstacles
 import ./picture { Zoom }
 import ./report
-import ./scene { Period, Scene, Tones }
+import ./scene { Period, Scene }
 
 // This shows on a light page and on a dark one.
 const guide_gray = colors.rgb(0x80, 0x80, 0x80)
@@ -20,14 +21,14 @@ pub type Drawing { ink: List<Html> = [], period_guides: List<Html> = [] }
 pub fn Drawing.new() -> Drawing { Drawing {} }
 
 // A period's `number` counts from 1.
-pub fn Drawing.add_ink(edit self, number: Int, period: Period, exposure: Exposure, tones: Tones) {
+pub fn Drawing.add_ink(edit self, number: Int, period: Period, exposure: Exposure, inks: [Ink]) {
   var paths = List<Html>()
-  for tone in tones {
-    outlines = contours.outlines(exposure, tone)
+  for ink in inks {
+    outlines = contours.outlines(ink, exposure)
     if outlines.is_empty() { continue }
     shape = outlines.map(outline => "M{points(outline)}Z").join("\n")
     paths.push("""
-      <path id="period-{number}-tone-{tone}" fill="{period.tint.text()}" fill-opacity="0.35"
+      <path id="period-{number}-tone-{ink.tone}" fill="{period.tint.text()}" fill-opacity="0.35"
         fill-rule="evenodd" d="{shape}"/>
 
       """)

@@ -16,7 +16,8 @@ fn inked(lines: Str, rows: [Str], zoom: Zoom = 1) -> Element {
   scene = scene_file.parse("size 4 1\nnest 0 0 1\n{lines}")
   var drawing = Drawing.new()
   for index, period in scene.periods {
-    drawing.add_ink(index + 1, period, sketched_exposure([rows[index]]), scene.tones)
+    exposure = sketched_exposure([rows[index]])
+    drawing.add_ink(index + 1, period, exposure, scene.tones.map(tone => Ink.new(exposure, tone)))
   }
 
   Element.read(drawing.svg(scene, zoom))

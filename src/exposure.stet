@@ -56,18 +56,6 @@ pub fn Exposure.surplus(self, pixel: Pixel, tone: Strength) -> Int {
   @totals[pixel.y][pixel.x] - tone * footprint * @glimpses
 }
 
-pub fn Exposure.count_reaching(self, tone: Strength) -> Int {
-  claim result == range_list(0, @size.height)
-    .sum(y => range_list(0, @size.width).count(x => @reaches(Pixel { x, y }, tone)))
-
-  var count = 0
-  for y in 0..@size.height {
-    for x in 0..@size.width { count += Int(@surplus(Pixel { x, y }, tone) >= 0) }
-  }
-
-  count
-}
-
 pub fn Exposure.has_scent(self, pixel: Pixel) -> Bool { @totals[pixel.y][pixel.x] > 0 }
 
 // From 0 to 1.

@@ -6,6 +6,7 @@ import ./colony { Colony, is_free }
 import ./drawing { Drawing }
 import ./exposure { Exposure, Film }
 import ./geometry { Pixel }
+import ./ink { Ink }
 import ./obstacles { is_on_soil }
 import ./picture { Zoom }
 import ./report
@@ -60,6 +61,16 @@ fn run_period(edit colony: Colony, period: Period) -> Exposure {
   exposure
 }
 
+// The ink for each of the scene's tones, in the period that the colony has just finished.
+fn ink_period(colony: Colony, exposure: Exposure) -> List<Ink> {
+  claim result.map(ink => ink.tone) == colony.scene.tones
+  claim every ink in result {
+    every pixel: Pixel { ink.covers(pixel) == exposure.reaches(pixel, ink.tone) }
+  }
+
+  colony.scene.tones.map(tone => Ink.new(exposure, tone))
+}
+
 // How many steps the first `count` periods take.
 spec fn steps_in_first(scene: Scene, count: Int) -> Int {
   scene.periods.first_items(count).sum(period => period.steps)
@@ -92,12 +103,13 @@ fn run(scene: Scene, folder: Path, zoom: Zoom, wants_svg: Bool) {
   }
 
   // With --svg, each period is inked and counted from its own exposure.
-  claim before Drawing.add_ink(_, number, period, exposure, tones) {
+  claim before Drawing.add_ink(_, number, period, exposure, inks) {
     number == report.describe.calls.size
       and scene.periods.get(number - 1) == period
-      and tones == scene.tones
+      and inks.map(ink => ink.tone) == scene.tones
       and last run_period(_, period) returned exposure
-      and report.describe_ink(exposure, tones) called
+      and last ink_period(_, exposure) returned inks
+      and report.describe_ink(inks) called
   }
 
   claim if succeeds and wants_svg { Drawing.add_ink.calls.size == scene.periods.size }
@@ -121,8 +133,9 @@ fn run(scene: Scene, folder: Path, zoom: Zoom, wants_svg: Bool) {
     io.save("{folder}/period-{index + 1}.ppm", picture.ppm(colony, period.steps, film, zoom))
     io.write_stdout(report.describe(colony, index + 1, period))
     if wants_svg {
-      io.write_stdout(report.describe_ink(exposure, scene.tones))
-      drawing.add_ink(index + 1, period, exposure, scene.tones)
+      inks = ink_period(colony, exposure)
+      io.write_stdout(report.describe_ink(inks))
+      drawing.add_ink(index + 1, period, exposure, inks)
       drawing.add_guides(index + 1, period, colony)
     }
   }

@@ -1,11 +1,11 @@
 // What's printed at the end of each period.
 import ./colony { Colony }
-import ./exposure { Exposure }
 import ./ground { footprint }
 import ./harvest { Tally }
+import ./ink { Ink }
 import ./links { is_chain }
 import ./geometry { Pixel }
-import ./scene { Period, Tones }
+import ./scene { Period }
 
 // `chain` is the number of pixels in a shortest chain to the nest, or none if the patch isn't
 // linked.
@@ -90,8 +90,8 @@ pub fn describe(colony: Colony, number: Int, period: Period) -> Text {
 }
 
 // The line that ends a period's report if its trails are inked.
-pub fn describe_ink(exposure: Exposure, tones: Tones) -> Text {
-  counts = tones.map(tone => "{exposure.count_reaching(tone)} at {tone}")
+pub fn describe_ink(inks: [Ink]) -> Text {
+  counts = inks.map(ink => "{ink.count()} at {ink.tone}")
   "  Inked pixels: {counts.join(", ")}.\n"
 }
 

@@ -1,29 +1,27 @@
 // The terms and the lemmas behind the claims in contours.stet.
 part of contours
 
-spec fn has_ink(exposure: Exposure, tone: Strength, x: Int, y: Int) -> Bool {
+spec fn has_ink(ink: Ink, x: Int, y: Int) -> Bool {
   opaque
 
-  claim if result {
-    -1 <= x <= exposure.size.width and -1 <= y <= exposure.size.height
-  }
+  claim if result { -1 <= x <= ink.size.width and -1 <= y <= ink.size.height }
 
-  Extent { width, height } = exposure.size
+  Extent { width, height } = ink.size
   nearest = Pixel { x: max(0, min(x, width - 1)), y: max(0, min(y, height - 1)) }
-  -1 <= x <= width and -1 <= y <= height and exposure.reaches(nearest, tone)
+  -1 <= x <= width and -1 <= y <= height and ink.covers(nearest)
 }
 
-spec fn is_edge(exposure: Exposure, tone: Strength, edge: Edge) -> Bool {
-  has_ink(exposure, tone, edge.pixel.x, edge.pixel.y)
-    and not has_ink(exposure, tone, edge.pixel.x + edge.side.across, edge.pixel.y + edge.side.down)
+spec fn is_edge(ink: Ink, edge: Edge) -> Bool {
+  has_ink(ink, edge.pixel.x, edge.pixel.y)
+    and not has_ink(ink, edge.pixel.x + edge.side.across, edge.pixel.y + edge.side.down)
 }
 
 // An outline goes around its pixel's corner, straight on, or into a corner between three pixels.
-spec fn leads_to(exposure: Exposure, tone: Strength, from: Edge, to: Edge) -> Bool {
+spec fn leads_to(ink: Ink, from: Edge, to: Edge) -> Bool {
   (across, down) = (to.pixel.x - from.pixel.x, to.pixel.y - from.pixel.y)
   heading = clockwise(from.side)
-  is_edge(exposure, tone, from)
-    and is_edge(exposure, tone, to)
+  is_edge(ink, from)
+    and is_edge(ink, to)
     and if to.side == heading {
       across == 0 and down == 0
     } else if to.side == from.side {
@@ -32,27 +30,27 @@ spec fn leads_to(exposure: Exposure, tone: Strength, from: Edge, to: Edge) -> Bo
       clockwise(to.side) == from.side
         and across == heading.across + from.side.across
         and down == heading.down + from.side.down
-        and has_ink(exposure, tone, from.pixel.x + heading.across, from.pixel.y + heading.down)
+        and has_ink(ink, from.pixel.x + heading.across, from.pixel.y + heading.down)
     }
 }
 
-proof fn rings_never_merge(exposure: Exposure, tone: Strength, a: Edge, b: Edge, to: Edge) {
-  about leads_to(exposure, tone, a, to), leads_to(exposure, tone, b, to)
-  claim if leads_to(exposure, tone, a, to) and leads_to(exposure, tone, b, to) { a == b }
+proof fn rings_never_merge(ink: Ink, a: Edge, b: Edge, to: Edge) {
+  about leads_to(ink, a, to), leads_to(ink, b, to)
+  claim if leads_to(ink, a, to) and leads_to(ink, b, to) { a == b }
 }
 
-spec fn is_ring(exposure: Exposure, tone: Strength, ring: [Edge]) -> Bool {
+spec fn is_ring(ink: Ink, ring: [Edge]) -> Bool {
   ring.size > 0
-    and leads_to(exposure, tone, ring[ring.size - 1], ring[0])
-    and every i in 1..ring.size { leads_to(exposure, tone, ring[i - 1], ring[i]) }
+    and leads_to(ink, ring[ring.size - 1], ring[0])
+    and every i in 1..ring.size { leads_to(ink, ring[i - 1], ring[i]) }
 }
 
-spec fn has_whole_rings(exposure: Exposure, tone: Strength, edges: Set<Edge>) -> Bool {
+spec fn has_whole_rings(ink: Ink, edges: Set<Edge>) -> Bool {
   (every edge: Edge {
-    if edges.has(edge) { is_edge(exposure, tone, edge) }
+    if edges.has(edge) { is_edge(ink, edge) }
   })
     and every from: Edge, to: Edge {
-      if edges.has(from) and leads_to(exposure, tone, from, to) { edges.has(to) }
+      if edges.has(from) and leads_to(ink, from, to) { edges.has(to) }
     }
 }
 
@@ -90,17 +88,9 @@ spec fn balance(edges: [Edge], x: Int, y: Int) -> Int {
   edges.count(edge => enters(edge, x, y)) - edges.count(edge => leaves(edge, x, y))
 }
 
-proof fn one_crossing(
-  exposure: Exposure,
-  tone: Strength,
-  from: Edge,
-  to: Edge,
-  start: Vertex,
-  end: Vertex,
-  pixel: Pixel,
-) {
-  require exposure.size.contains(pixel), leads_to(exposure, tone, from, to)
-  require lies_on(start, from, exposure.size), lies_on(end, to, exposure.size)
+proof fn one_crossing(ink: Ink, from: Edge, to: Edge, start: Vertex, end: Vertex, pixel: Pixel) {
+  require ink.size.contains(pixel), leads_to(ink, from, to)
+  require lies_on(start, from, ink.size), lies_on(end, to, ink.size)
   claim descends_left_of(end, start, pixel) == enters(to, pixel.x, pixel.y)
   claim descends_left_of(start, end, pixel) == leaves(from, pixel.x, pixel.y)
 
@@ -120,15 +110,9 @@ proof fn descent_from_level(upper: Vertex, lower: Vertex, pixel: Pixel) {
   }
 }
 
-proof fn crossings_of_line(
-  exposure: Exposure,
-  tone: Strength,
-  edges: [Edge],
-  line: [Vertex],
-  pixel: Pixel,
-) {
-  require exposure.size.contains(pixel), edges.size > 0, follows(line, edges, exposure.size)
-  require every i in 1..edges.size { leads_to(exposure, tone, edges[i - 1], edges[i]) }
+proof fn crossings_of_line(ink: Ink, edges: [Edge], line: [Vertex], pixel: Pixel) {
+  require ink.size.contains(pixel), edges.size > 0, follows(line, edges, ink.size)
+  require every i in 1..edges.size { leads_to(ink, edges[i - 1], edges[i]) }
   claim crossings_along(line, pixel)
     == balance(edges, pixel.x, pixel.y)
       - Int(enters(edges[0], pixel.x, pixel.y))
@@ -136,47 +120,31 @@ proof fn crossings_of_line(
 
   last = edges.size - 1
   if last > 0 {
-    crossings_of_line(exposure, tone, edges[..last], line[..last], pixel)
-    one_crossing(exposure, tone, edges[last - 1], edges[last], line[last - 1], line[last], pixel)
+    crossings_of_line(ink, edges[..last], line[..last], pixel)
+    one_crossing(ink, edges[last - 1], edges[last], line[last - 1], line[last], pixel)
   }
 }
 
-proof fn turns_of_ring(
-  exposure: Exposure,
-  tone: Strength,
-  ring: [Edge],
-  outline: [Vertex],
-  pixel: Pixel,
-) {
-  require exposure.size.contains(pixel),
-    is_ring(exposure, tone, ring),
-    follows(outline, ring, exposure.size)
+proof fn turns_of_ring(ink: Ink, ring: [Edge], outline: [Vertex], pixel: Pixel) {
+  require ink.size.contains(pixel), is_ring(ink, ring), follows(outline, ring, ink.size)
   claim turns_around(outline, pixel) == balance(ring, pixel.x, pixel.y)
 
   last = ring.size - 1
-  crossings_of_line(exposure, tone, ring, outline, pixel)
-  one_crossing(exposure, tone, ring[last], ring[0], outline[last], outline[0], pixel)
+  crossings_of_line(ink, ring, outline, pixel)
+  one_crossing(ink, ring[last], ring[0], outline[last], outline[0], pixel)
 }
 
-proof fn turns_of_rings(
-  exposure: Exposure,
-  tone: Strength,
-  found: [List<Edge>],
-  traced: [List<Vertex>],
-  pixel: Pixel,
-) {
-  require exposure.size.contains(pixel), traced.size == found.size
-  require every i, ring in found {
-    is_ring(exposure, tone, ring) and follows(traced[i], ring, exposure.size)
-  }
+proof fn turns_of_rings(ink: Ink, found: [List<Edge>], traced: [List<Vertex>], pixel: Pixel) {
+  require ink.size.contains(pixel), traced.size == found.size
+  require every i, ring in found { is_ring(ink, ring) and follows(traced[i], ring, ink.size) }
 
   claim traced.sum(outline => turns_around(outline, pixel))
     == total_balance(found, pixel.x, pixel.y)
 
   last = found.size - 1
   if last >= 0 {
-    turns_of_rings(exposure, tone, found[..last], traced[..last], pixel)
-    turns_of_ring(exposure, tone, found[last], traced[last], pixel)
+    turns_of_rings(ink, found[..last], traced[..last], pixel)
+    turns_of_ring(ink, found[last], traced[last], pixel)
   }
 }
 
@@ -211,42 +179,34 @@ proof fn one_pixel_on_in_all(found: [List<Edge>], exit: Edge, entry: Edge, x: In
   }
 }
 
-proof fn balance_is_ink(exposure: Exposure, tone: Strength, found: [List<Edge>], x: Int, y: Int) {
-  require -2 <= x < exposure.size.width, 0 <= y < exposure.size.height
-  require every ring in found { is_ring(exposure, tone, ring) }
-  require every edge: Edge { uses_of(edge, found) == Int(is_edge(exposure, tone, edge)) }
+proof fn balance_is_ink(ink: Ink, found: [List<Edge>], x: Int, y: Int) {
+  require -2 <= x < ink.size.width, 0 <= y < ink.size.height
+  require every ring in found { is_ring(ink, ring) }
+  require every edge: Edge { uses_of(edge, found) == Int(is_edge(ink, edge)) }
   decreases x + 2
-  claim total_balance(found, x, y) == Int(has_ink(exposure, tone, x, y))
+  claim total_balance(found, x, y) == Int(has_ink(ink, x, y))
 
   if x > -2 {
     exit = Edge { pixel: Pixel { x: x - 1, y }, side: :right }
     entry = Edge { pixel: Pixel { x, y }, side: :left }
-    balance_is_ink(exposure, tone, found, x - 1, y)
+    balance_is_ink(ink, found, x - 1, y)
     one_pixel_on_in_all(found, exit, entry, x, y)
   } else {
     prove every ring in found {
-      every edge in ring { is_edge(exposure, tone, edge) }
+      every edge in ring { is_edge(ink, edge) }
     }
 
     prove every ring in found { balance(ring, x, y) == 0 }
   }
 }
 
-proof fn wind_around_the_ink(
-  exposure: Exposure,
-  tone: Strength,
-  found: [List<Edge>],
-  traced: [List<Vertex>],
-  pixel: Pixel,
-) {
-  require exposure.size.contains(pixel), traced.size == found.size
-  require every i, ring in found {
-    is_ring(exposure, tone, ring) and follows(traced[i], ring, exposure.size)
-  }
+proof fn wind_around_the_ink(ink: Ink, found: [List<Edge>], traced: [List<Vertex>], pixel: Pixel) {
+  require ink.size.contains(pixel), traced.size == found.size
+  require every i, ring in found { is_ring(ink, ring) and follows(traced[i], ring, ink.size) }
 
-  require every edge: Edge { uses_of(edge, found) == Int(is_edge(exposure, tone, edge)) }
-  claim traced.sum(outline => turns_around(outline, pixel)) == Int(exposure.reaches(pixel, tone))
+  require every edge: Edge { uses_of(edge, found) == Int(is_edge(ink, edge)) }
+  claim traced.sum(outline => turns_around(outline, pixel)) == Int(ink.covers(pixel))
 
-  turns_of_rings(exposure, tone, found, traced, pixel)
-  balance_is_ink(exposure, tone, found, pixel.x, pixel.y)
+  turns_of_rings(ink, found, traced, pixel)
+  balance_is_ink(ink, found, pixel.x, pixel.y)
 }
