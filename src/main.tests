@@ -583,3 +583,14 @@ test "a period's guides have just the chains that are reported" with scenarios {
     expect svg.child("period-2-guides").get("stroke") == "#176278"
   })
 }
+
+test "a wrong or second despeckle line is a mistake, with or without --svg" with scenarios {
+  (text, place) = each(
+    ("nest 10 10 4\nperiod day 10\ndespeckle 1001", "scene:3:"),
+    ("despeckle 5\nnest 10 10 4\nperiod day 10\ndespeckle 5", "scene:4:"),
+  )
+  with_scene(text, () => {
+    outcome = run_command(each("scene out", "scene out --svg"))
+    expect outcome.exit_code == 1 and outcome.stdout == "" and outcome.stderr.contains(place)
+  })
+}

@@ -14,6 +14,9 @@ pub const max_tones = 8
 pub type Tones = List<Strength>
   where 1 <= it.size <= max_tones and every i in 1..it.size { it[i - 1] < it[i] }
 
+// A number of pixels. Specks and pinholes that have no more are cleaned out of the ink.
+pub type CrumbLimit = Int where 0 <= it <= 1000
+
 pub data Patch { name: Text, area: Disc, pieces: Count }
 
 // Steps count from 0. A puddle with no `dries` stays to the end.
@@ -27,6 +30,7 @@ pub data Scene {
   ants: Count,
   strong: Strength,  // the least that counts as strongly scented
   tones: Tones,
+  despeckle: CrumbLimit,
   nest: Disc,
   patches: List<Patch>,
   stones: List<Disc>,

@@ -2,7 +2,9 @@
 import colors { Color }
 import ./geometry { Coordinate, Disc, Extent, Length }
 import ./obstacles { is_on_soil }
-import ./scene { Count, Patch, Period, Positive, Puddle, Scene, Strength, Tones, max_tones }
+import ./scene {
+  Count, CrumbLimit, Patch, Period, Positive, Puddle, Scene, Strength, Tones, max_tones,
+}
 
 // `line` is none if the mistake is in the scene as a whole.
 pub data Mistake { line: Int? = none, message: Text }
@@ -12,6 +14,7 @@ const default_seed = 1
 const default_ants = 8000
 const default_strong = 5
 const default_tones: Tones = [1, 3, 9, 27]
+const default_despeckle = 0
 
 const max_grid_pixels = 25_000_000
 const max_ants = 1_000_000
@@ -32,6 +35,7 @@ table Keyword | operands: Str {
   ants        | "COUNT"
   strong      | "FOOTPRINTS"
   tones       | "FOOTPRINTS..."
+  despeckle   | "PIXELS"
   nest        | "X Y RADIUS"
   patch       | "NAME X Y RADIUS PIECES"
   stone       | "X Y RADIUS"
@@ -49,6 +53,7 @@ type Draft {
   ants: AntCount? = none,
   strong: Strength? = none,
   tones: Tones? = none,
+  despeckle: CrumbLimit? = none,
   nest: Disc? = none,
   patches: List<Patch> = [],
   stones: List<Disc> = [],
@@ -85,6 +90,7 @@ fn Draft.add(edit self, first: Str, operands: [Str]) {
     (:ants, [ants]) => set_once(edit @ants, keyword, ant_count(ants))
     (:strong, [footprints]) => set_once(edit @strong, keyword, strength(footprints))
     (:tones, [_, ..]) => set_once(edit @tones, keyword, rising_tones(operands))
+    (:despeckle, [pixels]) => set_once(edit @despeckle, keyword, crumb_limit(pixels))
     (:nest, [x, y, radius]) => set_once(edit @nest, keyword, disc(x, y, radius))
     (:patch, [name, x, y, radius, pieces]) => @add_patch(name, disc(x, y, radius), count(pieces))
     (:stone, [x, y, radius]) => @stones.push(disc(x, y, radius))
@@ -149,6 +155,7 @@ fn Draft.finish(self) -> Scene {
     ants: @ants else default_ants,
     strong: @strong else default_strong,
     tones: @tones else default_tones,
+    despeckle: @despeckle else default_despeckle,
     nest,
     patches: @patches,
     stones: @stones,
@@ -184,6 +191,7 @@ fn disc(x: Str, y: Str, radius: Str) -> Disc {
 fn coordinate(word: Str) -> Coordinate { number(word, -65_535, 65_535) }
 fn length(word: Str) -> Length { number(word, 1, 65_535) }
 fn strength(word: Str) -> Strength { number(word, 1, 500) }
+fn crumb_limit(word: Str) -> CrumbLimit { number(word, 0, 1000) }
 fn count(word: Str) -> Count { number(word, 0, 4_294_967_295) }
 fn positive(word: Str) -> Positive { number(word, 1, 4_294_967_295) }
 

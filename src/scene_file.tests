@@ -8,6 +8,7 @@ const everything = """
   ants 50
   strong 3
   tones 2 6 18
+  despeckle 12
   nest 20 50 6  // on the left
   patch oak 180 50 8 300
   stone -4 40 12
@@ -29,6 +30,7 @@ test "reads every kind of line" {
     ants: 50,
     strong: 3,
     tones: [2, 6, 18],
+    despeckle: 12,
     nest: Disc { x: 20, y: 50, radius: 6 },
     patches: [Patch { name: "oak", area: Disc { x: 180, y: 50, radius: 8 }, pieces: 300 }],
     stones: [Disc { x: -4, y: 40, radius: 12 }],
@@ -46,7 +48,7 @@ test "reads every kind of line" {
 test "a nest and a period are enough" {
   parsed = parse(smallest)
   expect (parsed.size, parsed.seed, parsed.ants) == (Extent { width: 900, height: 600 }, 1, 8000)
-  expect parsed.strong == 5 and parsed.tones == [1, 3, 9, 27]
+  expect parsed.strong == 5 and parsed.tones == [1, 3, 9, 27] and parsed.despeckle == 0
 }
 
 test "periods that name no color take six different ones in turn" {
@@ -77,7 +79,8 @@ test "a mistake in a line is reported with its number" {
     ("puddle 1 2 3 from 4 to 4", "a puddle has to dry after it appears"),
     (
       "rock 1 2 3",
-      "'rock' isn't one of size, seed, ants, strong, tones, nest, patch, stone, puddle, period",
+      "'rock' isn't one of size, seed, ants, strong, tones, despeckle, nest, patch, stone, "
+        + "puddle, period",
     ),
     ("nest 1 2 3", "there's already a 'nest' line"),
     ("tones", "expected 'tones FOOTPRINTS...'"),
@@ -87,6 +90,11 @@ test "a mistake in a line is reported with its number" {
     ("tones 3 9 9", "expected at most 8 tones, each higher than the one before"),
     ("tones 9 3", "expected at most 8 tones, each higher than the one before"),
     ("tones 1 2 3 4 5 6 7 8 9", "expected at most 8 tones, each higher than the one before"),
+    ("despeckle", "expected 'despeckle PIXELS'"),
+    ("despeckle 4 12", "expected 'despeckle PIXELS'"),
+    ("despeckle -1", "'-1' isn't a whole number from 0 to 1000"),
+    ("despeckle 1001", "'1001' isn't a whole number from 0 to 1000"),
+    ("despeckle 2.5", "'2.5' isn't a whole number from 0 to 1000"),
   )
   expect mistake_in(smallest + line) == Mistake { line: 3, message }
 }
@@ -107,6 +115,13 @@ test "a scene may give one to eight tones, but only once" {
   expect parse(smallest + "tones 1 2 3 4 5 6 7 500").tones == [1, 2, 3, 4, 5, 6, 7, 500]
   expect mistake_in(smallest + "tones 1\ntones 2")
     == Mistake { line: 4, message: "there's already a 'tones' line" }
+}
+
+test "a scene may despeckle 0 to 1000 pixels, but only once" {
+  limit = each(0, 1000)
+  expect parse(smallest + "despeckle {limit}").despeckle == limit
+  expect mistake_in(smallest + "despeckle {limit}\n".repeat(2))
+    == Mistake { line: 4, message: "there's already a 'despeckle' line" }
 }
 
 test "two patches can't share a name" {
