@@ -23,6 +23,12 @@ pub fn Ink.new(exposure: Exposure, tone: Strength) -> Ink {
 // There's no ink outside the picture.
 pub fn Ink.covers(self, pixel: Pixel) -> Bool { @size.contains(pixel) and @rows[pixel.y][pixel.x] }
 
+pub fn Ink.set(edit self, pixel: Pixel, is_inked: Bool) {
+  require @size.contains(pixel)
+
+  @rows[pixel.y][pixel.x] = is_inked
+}
+
 pub fn Ink.count(self) -> Int {
   claim result
     == range_list(0, @size.height)

@@ -3,6 +3,7 @@ import cli
 import io
 import system
 import ./colony { Colony, is_free }
+import ./crumbs
 import ./drawing { Drawing }
 import ./exposure { Exposure, Film }
 import ./geometry { Pixel }
@@ -65,10 +66,14 @@ fn run_period(edit colony: Colony, period: Period) -> Exposure {
 fn ink_period(colony: Colony, exposure: Exposure) -> List<Ink> {
   claim result.map(ink => ink.tone) == colony.scene.tones
   claim every ink in result {
-    every pixel: Pixel { ink.covers(pixel) == exposure.reaches(pixel, ink.tone) }
+    if colony.scene.despeckle == 0 {
+      every pixel: Pixel { ink.covers(pixel) == exposure.reaches(pixel, ink.tone) }
+    }
   }
 
-  colony.scene.tones.map(tone => Ink.new(exposure, tone))
+  scene = colony.scene
+  if scene.despeckle == 0 { return scene.tones.map(tone => Ink.new(exposure, tone)) }
+  scene.tones.map(tone => crumbs.without_specks(Ink.new(exposure, tone), scene.despeckle))
 }
 
 // How many steps the first `count` periods take.

@@ -594,3 +594,13 @@ test "a wrong or second despeckle line is a mistake, with or without --svg" with
     expect outcome.exit_code == 1 and outcome.stdout == "" and outcome.stderr.contains(place)
   })
 }
+
+test "a tone whose ink is all specks has no path, and is reported as 0" with scenarios {
+  with_scene("size 4 1\nants 2000\nnest 0 0 1\nperiod day 1000\ntones 2\ndespeckle 4", () => {
+    expect run_command("scene out --svg") == CommandResult {
+      stdout: "Period 1, day (steps 0 to 999, #ffa62b)\n  Inked pixels: 0 at 2.\n",
+    }
+
+    expect saved_svg().child("period-1").ids().is_empty()
+  })
+}
