@@ -87,6 +87,22 @@ pub fn mask_at(scene: Scene, step: Int) -> Mask {
   List.filled_by(scene.size.height, y => blocked_row(scene, step, y))
 }
 
+// Marks the pixels that are blocked at every one of the steps `start..end`.
+pub fn mask_throughout(scene: Scene, start: Int, end: Int) -> Mask {
+  require start < end
+
+  var mask = mask_at(scene, start)
+  for step in start + 1..end {
+    if not change_at(scene, step) { continue }
+    now = mask_at(scene, step)
+    for y, edit row in mask {
+      for x, edit flag in row { flag = flag and now[y][x] }
+    }
+  }
+
+  mask
+}
+
 fn blocked_row(scene: Scene, step: Int, y: Int) -> List<Bool> {
   claim result.size == scene.size.width
   claim every x in 0..result.size { result[x] == is_blocked(scene, step, Pixel { x, y }) }
