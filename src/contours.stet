@@ -208,9 +208,10 @@ fn ink_reach(ink: Ink, exposure: Exposure, edge: Edge) -> Int {
   claim 5 <= result <= 95
 
   clear = nearest_in(ink.size, neighbor(edge.pixel, edge.side))
+  if ink.covers(clear) { return clearance }  // This edge is on the outside of a repeated pixel.
   above = exposure.surplus(nearest_in(ink.size, edge.pixel), ink.tone)
   below = -exposure.surplus(clear, ink.tone)
-  if below <= 0 { return clearance }  // This edge is on the outside of a repeated pixel.
+  if above < 0 { return clearance }  // A pinhole was filled here, up to a stone or water.
   limit = if exposure.has_scent(clear) { units_per_pixel - clearance } else { units_per_pixel / 2 }
   (units_per_pixel * above / (above + below)).clamp(clearance, limit)
 }

@@ -63,7 +63,7 @@ fn run_period(edit colony: Colony, period: Period) -> Exposure {
 }
 
 // The ink for each of the scene's tones, in the period that the colony has just finished.
-fn ink_period(colony: Colony, exposure: Exposure) -> List<Ink> {
+fn ink_period(colony: Colony, period: Period, exposure: Exposure) -> List<Ink> {
   claim result.map(ink => ink.tone) == colony.scene.tones
   claim every ink in result {
     if colony.scene.despeckle == 0 {
@@ -73,7 +73,9 @@ fn ink_period(colony: Colony, exposure: Exposure) -> List<Ink> {
 
   scene = colony.scene
   if scene.despeckle == 0 { return scene.tones.map(tone => Ink.new(exposure, tone)) }
-  scene.tones.map(tone => crumbs.without_specks(Ink.new(exposure, tone), scene.despeckle))
+  end = colony.step + 1
+  blocked = obstacles.mask_throughout(scene, end - period.steps, end)
+  scene.tones.map(tone => crumbs.cleaned(Ink.new(exposure, tone), scene.despeckle, blocked))
 }
 
 // How many steps the first `count` periods take.
@@ -113,7 +115,7 @@ fn run(scene: Scene, folder: Path, zoom: Zoom, wants_svg: Bool) {
       and scene.periods.get(number - 1) == period
       and inks.map(ink => ink.tone) == scene.tones
       and last run_period(_, period) returned exposure
-      and last ink_period(_, exposure) returned inks
+      and last ink_period(_, period, exposure) returned inks
       and report.describe_ink(inks) called
   }
 
@@ -138,7 +140,7 @@ fn run(scene: Scene, folder: Path, zoom: Zoom, wants_svg: Bool) {
     io.save("{folder}/period-{index + 1}.ppm", picture.ppm(colony, period.steps, film, zoom))
     io.write_stdout(report.describe(colony, index + 1, period))
     if wants_svg {
-      inks = ink_period(colony, exposure)
+      inks = ink_period(colony, period, exposure)
       io.write_stdout(report.describe_ink(inks))
       drawing.add_ink(index + 1, period, exposure, inks)
       drawing.add_guides(index + 1, period, colony)

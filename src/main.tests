@@ -604,3 +604,79 @@ test "a tone whose ink is all specks has no path, and is reported as 0" with sce
     expect saved_svg().child("period-1").ids().is_empty()
   })
 }
+
+const oak_trail =
+  "size 90 60\nants 800\nseed 18\nnest 22 30 3\npatch oak 75 15 4 900\nperiod day 600"
+
+test "despeckle changes the counts of inked pixels, and adds none without --svg" with scenarios {
+  (limit, options, last_line) = each(
+    (0, " --svg", "  Inked pixels: 2645 at 1, 1615 at 3, 933 at 9, 470 at 27.\n"),
+    (1, " --svg", "  Inked pixels: 2646 at 1, 1615 at 3, 933 at 9, 468 at 27.\n"),
+    (1000, "", ""),
+  )
+  with_scene("{oak_trail}\ndespeckle {limit}", () => {
+    expect run_command("scene out{options}") == CommandResult {
+      stdout: """
+        Period 1, day (steps 0 to 599, #ffa62b)
+          oak: linked by a chain of 60 pixels. Pieces: 0 at the patch, 0 carried, 900 in the nest.
+        {last_line}
+        """,
+    }
+  })
+}
+
+test "each period is cleaned by itself, whatever the zoom" with scenarios {
+  text = """
+    size 60 40
+    ants 400
+    seed 1
+    nest 15 20 3
+    patch oak 50 10 4 900
+    period dawn 400
+    period noon 200
+    despeckle 4
+    """
+  with_scene(text, () => {
+    expect run_command("scene out --svg --zoom 3") == CommandResult {
+      stdout: """
+        Period 1, dawn (steps 0 to 399, #ffa62b)
+          oak: linked by a chain of 37 pixels. Pieces: 202 at the patch, 130 carried, 568 in the nest.
+          Inked pixels: 852 at 1, 491 at 3, 236 at 9, 126 at 27.
+        Period 2, noon (steps 400 to 599, #2ec4f0)
+          oak: linked by a chain of 37 pixels. Pieces: 0 at the patch, 0 carried, 900 in the nest.
+          Inked pixels: 1253 at 1, 877 at 3, 532 at 9, 295 at 27.
+
+        """,
+    }
+  })
+}
+
+test "a small scene is cleaned up to its border" with scenarios {
+  with_scene("size 12 8\nants 30\nseed 3\nnest 6 4 2\nperiod day 600\ndespeckle 8", () => {
+    expect run_command("scene out --svg").stdout.lines() == [
+      "Period 1, day (steps 0 to 599, #ffa62b)",
+      "  Inked pixels: 72 at 1, 51 at 3, 33 at 9, 15 at 27.",
+    ]
+  })
+}
+
+test "a pinhole isn't filled over a stone, or over water that stood throughout" with scenarios {
+  (obstacles, expected) = each(
+    ("stone 3 3 1", [0, 0]),
+    ("puddle 3 3 1 from 0 to 600", [0, 1]),
+    ("puddle 3 3 1 from 600", [1, 0]),
+    ("puddle 3 3 1 from 0 to 700\npuddle 3 3 1 from 700", [0, 0]),
+    // No glimpse sees the one step at which these are dry.
+    ("puddle 3 3 1 from 1", [1, 0]),
+    ("puddle 3 3 1 from 0 to 600\npuddle 3 3 1 from 601", [0, 1]),
+  )
+  text = "size 7 7\nants 600\nnest 5 3 1\ntones 1\ndespeckle 12\nperiod a 600\nperiod b 200"
+  with_scene("{text}\n{obstacles}", () => {
+    counts = run_command("scene out --svg").stdout.lines().filter(line => line.contains("Inked"))
+    for index, is_filled in expected {
+      expect counts[index] == "  Inked pixels: {44 + 5 * is_filled} at 1."
+      path = saved_svg().child("period-{index + 1}").child("period-{index + 1}-tone-1")
+      expect winding(path.outlines(), center_of(3, 3)) == is_filled
+    }
+  })
+}

@@ -3,9 +3,24 @@
 // A row of flags for each y.
 pub type Flags = List<List<Bool>>
 
-pub fn drop_specks(inked: Flags, limit: Int) -> Flags {
+const sides = [(-1, 0), (1, 0), (0, -1), (0, 1)]
+const corners = [(-1, -1), (1, -1), (-1, 1), (1, 1)]
+
+pub fn clean(inked: Flags, limit: Int, blocked: Flags) -> Flags {
+  var left = drop_specks(inked, limit)
+  (right, bottom) = (inked[0].size - 1, inked.size - 1)
+  for group in groups(left, false, sides[..] + corners[..]) {
+    is_on_border = group.any(((x, y)) => x == 0 or y == 0 or x == right or y == bottom)
+    if group.size > limit or is_on_border { continue }
+    for (x, y) in group { left[y][x] = not blocked[y][x] }
+  }
+
+  left
+}
+
+fn drop_specks(inked: Flags, limit: Int) -> Flags {
   var left = inked
-  for group in groups(inked, true, [(-1, 0), (1, 0), (0, -1), (0, 1)]) {
+  for group in groups(inked, true, sides) {
     if group.size > limit { continue }
     for (x, y) in group { left[y][x] = false }
   }
