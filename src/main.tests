@@ -2,6 +2,7 @@
 import server/scenarios { CommandResult, read_file_bytes, run_command }
 import ./ground { Ground, footprint }
 import ./guides
+import ./plain_crumbs { Flags }
 import ./polygons { center_of, place_of, winding }
 import ./prints { Print }
 import ./sheets { Element }
@@ -677,6 +678,81 @@ test "a pinhole isn't filled over a stone, or over water that stood throughout" 
       expect counts[index] == "  Inked pixels: {44 + 5 * is_filled} at 1."
       path = saved_svg().child("period-{index + 1}").child("period-{index + 1}-tone-1")
       expect winding(path.outlines(), center_of(3, 3)) == is_filled
+    }
+  })
+}
+
+// So few ants leave many specks.
+const sparse_trail = """
+  size 30 16
+  ants 30
+  nest 4 8 1
+  patch oak 25 8 2 600
+  stone 14 3 2
+  puddle 8 12 2 from 70
+  tones 1 2 3
+  period first 81
+  period second 3
+  """
+
+test "despeckle changes the ink and its counts, and nothing else" with scenarios {
+  names = ["period-1", "period-2", "all"]
+  guides = ["guides", "period-1-guides", "period-2-guides"]
+  with_scene(sparse_trail, () => {
+    plain = run_command("scene out --svg").stdout.lines()
+    (pictures, svg) = (names.map(name => saved(name)), saved_svg())
+    scenarios.write_file("scene", "{sparse_trail}\ndespeckle {each(3, 1000)}")
+    cleaned = run_command("scene out --svg")
+    expect cleaned.exit_code == 0 and cleaned.stdout.lines().size == plain.size
+    for at, line in cleaned.stdout.lines() { expect line == plain[at] or line.contains("Inked") }
+    expect cleaned.stdout.lines() != plain and saved_svg() != svg
+    expect names.map(name => saved(name)) == pictures
+    expect guides.all(id => saved_svg().child(id) == svg.child(id))
+  })
+}
+
+test "despeckle 0 changes no byte of trails.svg or the report" with scenarios {
+  with_scene(sparse_trail, () => {
+    plain = run_command("scene plain --svg")
+    scenarios.write_file("scene", "{sparse_trail}\ndespeckle 0")
+    expect plain.exit_code == 0 and run_command("scene out --svg") == plain
+    expect read_file_bytes("out/trails.svg") == read_file_bytes("plain/trails.svg")
+  })
+}
+
+// Which pixels of `sparse_trail` have their centers inside a tone's path.
+fn inked_in(svg: Element, number: Int, tone: Int) -> Flags {
+  (group, id) = (svg.child("period-{number}"), "period-{number}-tone-{tone}")
+  ink = if group.ids().has(id) { group.child(id).outlines() } else { [] }
+  List.filled_by(16, y => List.filled_by(30, x => winding(ink, center_of(x, y)) != 0))
+}
+
+type SmallLimit = Int where 1 <= it <= 20
+
+test "each path is cleaned as a plain search would, and the report counts what's inside it" (
+  seed: u16,
+  limit: SmallLimit,
+) with scenarios {
+  text = "{sparse_trail}\nseed {seed}"
+  scene = scene_file.parse(text)
+  with_scene(text, () => {
+    expect run_command("scene out --svg").exit_code == 0
+    plain = saved_svg()
+    scenarios.write_file("scene", "{text}\ndespeckle {limit}")
+    outcome = run_command("scene out --svg")
+    reported = outcome.stdout.lines().filter(line => line.contains("Inked"))
+    cleaned = saved_svg()
+
+    // The puddle is dry as the first period begins, and stands for all of the second.
+    for index, start in [0, 81] {
+      blocked = obstacles.mask_at(scene, start)
+      counts = scene.tones.map(tone => {
+        inked = inked_in(cleaned, index + 1, tone)
+        expect inked == plain_crumbs.clean(inked_in(plain, index + 1, tone), limit, blocked)
+        "{inked.sum(row => row.count(is_inked => is_inked))} at {tone}"
+      })
+
+      expect reported[index] == "  Inked pixels: {counts.join(", ")}."
     }
   })
 }
