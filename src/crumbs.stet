@@ -1,7 +1,7 @@
 // Cleans the specks and the pinholes out of the ink.
 import ./geometry { Pixel }
 import ./ink { Ink }
-import ./obstacles { Mask }
+import ./obstacles { Mask, fits }
 import ./scene { CrumbLimit }
 
 // A crumb is a small, whole group of pixels that are all inked or all clear.
@@ -12,15 +12,34 @@ table Crumb | is_inked: Bool | joins_at_corners: Bool {
 
 // `blocked` marks where a stone or water stood for the whole period.
 pub fn cleaned(take ink: Ink, limit: CrumbLimit, blocked: Mask) -> Ink {
+  proved require fits(blocked, ink.size)
+  claim result.size == (old ink).size and result.tone == (old ink).tone
+
+  // No ink is added to a stone or water.
+  claim every pixel: Pixel {
+    if result.covers(pixel) and not (old ink).covers(pixel) { not blocked[pixel.y][pixel.x] }
+  }
+
   with_pinholes_filled(without_specks(ink, limit), limit, blocked)
 }
 
 fn without_specks(take ink: Ink, limit: CrumbLimit) -> Ink {
+  claim result.size == (old ink).size and result.tone == (old ink).tone
+  claim every pixel: Pixel {
+    if result.covers(pixel) { (old ink).covers(pixel) }
+  }
+
   for pixel in pixels_in(:speck, ink, limit) { ink.set(pixel, false) }
   ink
 }
 
 fn with_pinholes_filled(take ink: Ink, limit: CrumbLimit, blocked: Mask) -> Ink {
+  proved require fits(blocked, ink.size)
+  claim result.size == (old ink).size and result.tone == (old ink).tone
+  claim every pixel: Pixel {
+    if result.covers(pixel) and not (old ink).covers(pixel) { not blocked[pixel.y][pixel.x] }
+  }
+
   for pixel in pixels_in(:pinhole, ink, limit) {
     if not blocked[pixel.y][pixel.x] { ink.set(pixel, true) }
   }

@@ -25,6 +25,10 @@ pub fn Ink.covers(self, pixel: Pixel) -> Bool { @size.contains(pixel) and @rows[
 
 pub fn Ink.set(edit self, pixel: Pixel, is_inked: Bool) {
   require @size.contains(pixel)
+  claim @size == old @size and @tone == old @tone
+  claim every other: Pixel {
+    @covers(other) == if other == pixel { is_inked } else { (old self).covers(other) }
+  }
 
   @rows[pixel.y][pixel.x] = is_inked
 }

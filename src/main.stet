@@ -62,12 +62,25 @@ fn run_period(edit colony: Colony, period: Period) -> Exposure {
   exposure
 }
 
+// Whether the pixel was off every stone and dry at any step of the period that has just finished.
+spec fn was_ever_free(colony: Colony, period: Period, pixel: Pixel) -> Bool {
+  any step in colony.step + 1 - period.steps..=colony.step { is_free(colony.scene, step, pixel) }
+}
+
 // The ink for each of the scene's tones, in the period that the colony has just finished.
 fn ink_period(colony: Colony, period: Period, exposure: Exposure) -> List<Ink> {
+  proved require exposure.size == colony.scene.size
   claim result.map(ink => ink.tone) == colony.scene.tones
   claim every ink in result {
     if colony.scene.despeckle == 0 {
       every pixel: Pixel { ink.covers(pixel) == exposure.reaches(pixel, ink.tone) }
+    }
+  }
+
+  // Ink is only added where the ground was free at some step of the period.
+  claim every ink in result, pixel: Pixel {
+    if ink.covers(pixel) and not exposure.reaches(pixel, ink.tone) {
+      was_ever_free(colony, period, pixel)
     }
   }
 
@@ -119,6 +132,17 @@ fn run(scene: Scene, folder: Path, zoom: Zoom, wants_svg: Bool) {
       and report.describe_ink(inks) called
   }
 
+  // However it's cleaned, no ink lies where a stone or water stood for the whole period.
+  claim before Drawing.add_ink(_, number, _, _, inks) {
+    every ink in inks, pixel: Pixel {
+      if ink.covers(pixel) {
+        any step in steps_in_first(scene, number - 1)..steps_in_first(scene, number) {
+          is_free(scene, step, pixel)
+        }
+      }
+    }
+  }
+
   claim if succeeds and wants_svg { Drawing.add_ink.calls.size == scene.periods.size }
 
   // Without it, only the pictures are saved, and the report counts no ink.
@@ -152,6 +176,8 @@ fn run(scene: Scene, folder: Path, zoom: Zoom, wants_svg: Bool) {
 }
 
 fn report_error(exit_code: u8, message: Str) -> u8 {
+  claim result == exit_code
+
   io.report(exit_code, "trails: {system.unquoted_line(message)}")
 }
 

@@ -90,17 +90,28 @@ pub fn mask_at(scene: Scene, step: Int) -> Mask {
 // Marks the pixels that are blocked at every one of the steps `start..end`.
 pub fn mask_throughout(scene: Scene, start: Int, end: Int) -> Mask {
   require start < end
+  claim marks_throughout(result, scene, start, end)
 
   var mask = mask_at(scene, start)
   for step in start + 1..end {
-    if not change_at(scene, step) { continue }
-    now = mask_at(scene, step)
-    for y, edit row in mask {
-      for x, edit flag in row { flag = flag and now[y][x] }
-    }
+    invariant marks_throughout(mask, scene, start, step)
+
+    if change_at(scene, step) { mask = overlap(mask, mask_at(scene, step), scene.size) }
   }
 
   mask
+}
+
+pub spec fn marks_throughout(mask: Mask, scene: Scene, start: Int, end: Int) -> Bool {
+  fits(mask, scene.size) and every pixel: Pixel {
+    if scene.size.contains(pixel) {
+      mask[pixel.y][pixel.x] == every step in start..end { is_blocked(scene, step, pixel) }
+    }
+  }
+}
+
+fn overlap(a: Mask, b: Mask, size: Extent) -> Mask {
+  List.filled_by(size.height, y => List.filled_by(size.width, x => a[y][x] and b[y][x]))
 }
 
 fn blocked_row(scene: Scene, step: Int, y: Int) -> List<Bool> {
