@@ -74,6 +74,10 @@ fn ink_period(colony: Colony, period: Period, exposure: Exposure) -> List<Ink> {
   claim every ink in result {
     if colony.scene.despeckle == 0 {
       every pixel: Pixel { ink.covers(pixel) == exposure.reaches(pixel, ink.tone) }
+    } else {
+      blocked =
+        obstacles.mask_throughout(colony.scene, colony.step + 1 - period.steps, colony.step + 1)
+      ink == crumbs.cleaned(Ink.new(exposure, ink.tone), colony.scene.despeckle, blocked)
     }
   }
 
@@ -123,6 +127,10 @@ fn run(scene: Scene, folder: Path, zoom: Zoom, wants_svg: Bool) {
   }
 
   // With --svg, each period is inked and counted from its own exposure.
+  claim before ink_period(colony, _, _) {
+    colony.scene == scene and colony.step + 1 == steps_in_first(scene, report.describe.calls.size)
+  }
+
   claim before Drawing.add_ink(_, number, period, exposure, inks) {
     number == report.describe.calls.size
       and scene.periods.get(number - 1) == period
