@@ -191,12 +191,6 @@ proof fn balance_is_ink(ink: Ink, found: [List<Edge>], x: Int, y: Int) {
     entry = Edge { pixel: Pixel { x, y }, side: :left }
     balance_is_ink(ink, found, x - 1, y)
     one_pixel_on_in_all(found, exit, entry, x, y)
-  } else {
-    prove every ring in found {
-      every edge in ring { is_edge(ink, edge) }
-    }
-
-    prove every ring in found { balance(ring, x, y) == 0 }
   }
 }
 
