@@ -56,6 +56,17 @@ and chains are titled with its name. Each period's report also ends with a count
 
       Inked pixels: 94217 at 1, 49083 at 3, 22475 at 9, 8572 at 27.
 
+A scene line such as `despeckle 12` cleans the crumbs out of each tone of each period, in this order:
+
+1. Specks are dropped. A speck is a whole group of at most 12 inked pixels, joined at their sides. It
+   may lie on the picture's border.
+2. Pinholes in what's left are filled. A pinhole is a whole group of at most 12 clear pixels, joined
+   at their sides or corners, with none on the border. Any of its pixels where a stone or water stood
+   for the whole period stay clear.
+
+The counts are then of the cleaned ink, and a tone that has none left has no path. The outlines that
+remain keep their shapes, and the guides, the pictures and the rest of the report don't change.
+
 ## A scene
 
 A scene is a text file with a line for each thing, and `//` begins a comment. It needs a nest and at
@@ -74,11 +85,13 @@ least one period. Places are in pixels from the top left, and a name is one word
 | `seed NUMBER` | 1 if it's left out. Another seed grows another network |
 | `strong FOOTPRINTS` | How much scent a pixel needs to be part of a link, from 1 to 500. 5 if it's left out |
 | `tones FOOTPRINTS...` | The tones for `--svg`: one to eight whole numbers from 1 to 500, each higher than the one before. `1 3 9 27` if it's left out |
+| `despeckle PIXELS` | The largest speck or pinhole that's cleaned out of the ink for `--svg`, from 0 to 1000. 0 if it's left out, which cleans nothing |
 
 A footprint is the scent that an ant lays in one step, and an ant with a leaf lays two. A run takes
 about 75 bytes of memory for each pixel of the grid, and 6 for each pixel of a zoomed picture. On
 four cores, 60,000 ants take about a minute for 6,000 steps on a grid of 3000 by 2000.
-`PROGRAM=out/trails slow/largest.sh` runs two short jobs at the limits, in about a minute and 2.3 GB.
+`PROGRAM=out/trails slow/largest.sh` runs three short jobs at the limits, in about two minutes and
+2.3 GB.
 
 ## What's proved, and what's tested
 
@@ -106,9 +119,11 @@ Proved, for every scene and every step that finishes:
   to its start. It holds no scent where a stone or water stood for the whole period. Each period's
   picture is painted for that period's steps, and the last picture for them all.
 - With `--svg`, each period is inked and counted from its own exposure. A tone's outlines enclose a
-  pixel's center if, and only if, that pixel reached the tone, and the count is of just those pixels.
-  So none is inked where a stone or water stood for the whole period. Writing the outlines into the
-  file, and the counts into the report, is only tested, by reading them back.
+  pixel's center if, and only if, that pixel is inked, and the count is of just those pixels. Without
+  `despeckle`, just the pixels that reached the tone are inked. With it, every speck and nothing else
+  is dropped from those, and then every pinhole and nothing else is filled, but for its pixels where
+  a stone or water stood for the whole period. No such pixel is ever inked. Writing the outlines into
+  the file, and the counts into the report, is only tested, by reading them back.
 - No job that's over the limits is begun, and one that's refused has made no folder or picture. The
   largest zoom that fits is worked out exactly. That a job within the limits is accepted, and what a
   refusal prints, is only tested.
@@ -120,8 +135,10 @@ it shows on the nest and the leaves without hiding them, and that each patch is 
 pieces go. Nothing checks the textures, or that the trails look like veins.
 
 The rest of `trails.svg` is only tested: that outlines are smooth, join pixels at their sides and not
-at their corners, and reach the border, which guides there are and where, and that odd names don't
-break the file. So is that neither `--svg` nor `tones` changes the pictures or the report's other lines.
+at their corners, and reach the border, that those which `despeckle` leaves keep their shapes, which
+guides there are and where, and that odd names don't break the file. So is that none of `--svg`,
+`tones` and `despeckle` changes the pictures or the report's other lines, and that `despeckle 0`
+changes nothing.
 
 Also only tested: that the scene is read as you wrote it, the exit codes, and that a scene gives the
 same result on one core as on several. That the program never panics isn't proved: arithmetic and
@@ -132,6 +149,8 @@ indexes are checked at run time.
 `src/colony.stet` takes one step of the simulation and has the main claims. It uses `obstacles`,
 `ground` (scent) and `harvest` (leaf pieces), and each ant's `errand` (its goal) and `ant` (its
 steering). `links` and `report` make the report, and `exposure`, `scenery` and `picture` the pictures.
-`drawing` makes `trails.svg` from `contours` (the ink, whose lemmas are in `src/proofs`) and `guides`.
-The tests share five helpers: `sketches` draws a ground, `prints` reads a picture back, `sheets` reads
-an SVG file back, `polygons` measures outlines, and `plain_links` is the plain search.
+`ink` records which pixels are inked in a tone, and `crumbs` cleans that. `drawing` makes `trails.svg`
+from `contours` (the ink's outlines) and `guides`. The lemmas for `crumbs` and `contours` are in
+`src/proofs`. The tests share six helpers: `sketches` draws a ground, `prints` reads a picture back,
+`sheets` reads an SVG file back, `polygons` measures outlines, and `plain_links` and `plain_crumbs`
+are the plain searches.
