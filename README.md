@@ -95,54 +95,53 @@ four cores, 60,000 ants take about a minute for 6,000 steps on a grid of 3000 by
 
 ## What's proved, and what's tested
 
-Proved, for every scene and every step that finishes:
+These rules are proved for every scene. They're about what the program works out. Reading the scene
+as you wrote it is only tested, and so is putting the results into the report, the pictures and
+`trails.svg`. A crash isn't ruled out: arithmetic and indexes are checked as the program runs.
 
-- The ground is blocked just where there's a stone, or a puddle that's scheduled for that step. Each
-  covers at least the circle that you gave it. That it swells at most a quarter more is only tested.
-- No ant is ever on a stone or outside the picture. An ant stays put or moves to a neighboring
-  pixel, and never moves from, onto or across the corner of a blocked one. That ants move at all,
-  find leaves, get around obstacles and home again, and can't smell or see through a wall is only
+- **Stones and water.** The ground is blocked just where there's a stone, or a puddle that's
+  scheduled for that step. Each covers at least the circle that you gave it. That it swells by at
+  most a quarter is only tested.
+- **Ants.** No ant is ever on a stone or outside the picture. An ant moves at most one pixel in a
+  step, and never into, out of or across the corner of blocked ground. That ants move at all, find
+  leaves, get around obstacles and home again, and can't smell or see through a wall is only tested.
+- **Scent.** Blocked ground has no scent. Scent appears only under an ant, or beside a pixel that had
+  some. In each step it spreads and fades once. Then each ant that's out and not under water lays one
+  footprint, or two with a leaf, up to what a pixel can hold. How fast scent fades, and when ants
+  come out, is only tested.
+- **Leaves.** Every piece is at its patch, being carried or in the nest. It only gets to the nest
+  with an ant that made for its patch, cut it there and carried it home. An ant under water keeps its
+  piece. That the patches share the ants is only tested.
+- **The report.** Each period is reported on as its last step ends, with each patch's own counts of
+  pieces. A patch is linked if, and only if, a chain of strongly scented pixels that share sides
+  joins it to the nest. The length is that of a real chain. That it's the shortest is only tested.
+- **Exposures.** A period's exposure looks at its last step, and every eighth step before that in the
+  period. It holds no scent where a stone or water stood for the whole period. That it shows the
+  scent that the ants laid is only tested.
+- **Ink.** Each period is inked from its own exposure. Without `despeckle`, just the pixels that
+  reached a tone are inked. With it, just the specks are dropped, and then just the pinholes are
+  filled. Either way, no pixel is inked where a stone or water stood for the whole period. A tone's
+  outlines enclose the centers of just its inked pixels, and its count is of just those.
+- **Limits.** A job that's over the limits is never begun, and a refused job makes no folder or file.
+  The largest zoom that fits is worked out exactly. That a job within the limits is accepted is only
   tested.
-- A blocked pixel has no scent, and scent appears only under an ant or beside a pixel that had some.
-  In each step the scent spreads and fades once, and then each ant that has come out, and isn't
-  under water, lays one footprint, or two with a leaf, up to what a pixel can hold. How fast scent
-  fades, and when ants come out, is only tested.
-- Each patch's pieces at the patch, carried and in the nest add up to what it began with. A piece
-  only leaves its patch with an ant that's there, and only gets into the nest by an ant that carried
-  it there. An ant under water keeps its piece, and an ant only cuts from the patch that it's making
-  for. That the patches share the ants, wherever they lie and are listed, is only tested.
-- Each period is reported on as its last step ends. A patch is found to be linked if, and only if, a
-  chain of strongly scented pixels that share sides runs from it to the nest. The length that's
-  found is that of such a chain, and the three counts are that patch's own. That the chain is a
-  shortest one, and putting all this into words, is only tested, against a plain search.
-- A period's exposure takes a look at the period's last step and at every eighth one before it, back
-  to its start. It holds no scent where a stone or water stood for the whole period. Each period's
-  picture is painted for that period's steps, and the last picture for them all.
-- With `--svg`, each period is inked and counted from its own exposure. A tone's outlines enclose a
-  pixel's center if, and only if, that pixel is inked, and the count is of just those pixels. Without
-  `despeckle`, just the pixels that reached the tone are inked. With it, every speck and nothing else
-  is dropped from those, and then every pinhole and nothing else is filled, but for its pixels where
-  a stone or water stood for the whole period. No such pixel is ever inked. Writing the outlines into
-  the file, and the counts into the report, is only tested, by reading them back.
-- No job that's over the limits is begun, and one that's refused has made no folder or picture. The
-  largest zoom that fits is worked out exactly. That a job within the limits is accepted, and what a
-  refusal prints, is only tested.
 
-The proofs stop before the painting. Tests check which exposure and tint go into which file, that
-trails are painted where the scent lay at zooms up to 4, that stones and water are painted on the
-ground that they block to within a pixel, that a puddle shows only in pictures of when it stood, that
-it shows on the nest and the leaves without hiding them, and that each patch is cut back as its own
-pieces go. Nothing checks the textures, or that the trails look like veins.
+Nothing is proved about how the pictures look, or that each has the right period's trails. Tests
+check that:
 
-The rest of `trails.svg` is only tested: that outlines are smooth, join pixels at their sides and not
-at their corners, and reach the border, that those which `despeckle` leaves keep their shapes, which
-guides there are and where, and that odd names don't break the file. So is that none of `--svg`,
-`tones` and `despeckle` changes the pictures or the report's other lines, and that `despeckle 0`
-changes nothing.
+- each picture has its own period's trails and color, painted where the scent lay, at zooms up to 4
+- stones and water are painted on the ground that they block, to within a pixel
+- a puddle shows only in pictures of when it stood, and tints the nest and the leaves without hiding
+  them
+- each patch is cut back as its own pieces go
+- the ink's outlines are smooth, join pixels at their sides and not their corners, and reach the border
+- the outlines that `despeckle` leaves keep their shapes, and `despeckle 0` changes nothing
+- `trails.svg` has the right guides in the right places, and odd names don't break it
+- `--svg`, `tones` and `despeckle` change neither the pictures nor the report's other lines
+- the messages and exit codes are right
+- a scene gives the same result on one core as on several.
 
-Also only tested: that the scene is read as you wrote it, the exit codes, and that a scene gives the
-same result on one core as on several. That the program never panics isn't proved: arithmetic and
-indexes are checked at run time.
+Nothing checks the textures, or that the trails look like veins.
 
 ## The code
 
