@@ -38,3 +38,11 @@ test "a huge stone's outline is within a pixel of the edge of the ground that it
     expect matches_ground(outline, area, x - 1, y, 1) and matches_ground(outline, area, x, y, 1)
   }
 }
+
+test "a huge stone's outline has no sharp corner" {
+  outline = lumpy_outline(Disc { x: 20_000, y: 50_000, radius: 46_751 }).map(place_of)
+  for at in 1..outline.size - 1 {
+    (before, after) = (outline[at] - outline[at - 1], outline[at + 1] - outline[at])
+    expect before.normalize_or_zero().dot(after.normalize_or_zero()) > 0.999
+  }
+}

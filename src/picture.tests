@@ -238,3 +238,30 @@ test "a stone stays above the water, on the nest and the leaves too" {
   wet = print_without_trails(crowded_colony("{stone}\n{deluge}"), zoom: 1)
   for x in 12..=16 { expect wet.at(x, 9) == dry.at(x, 9) }
 }
+
+// The colony as the scene's last period ends.
+fn finished_colony(text: Str) -> Colony {
+  var colony = Colony.new(scene_file.parse(text))
+  for _ in 0..colony.scene.periods.sum(period => Int(period.steps)) { colony.advance() }
+  colony
+}
+
+// Whether each row's edge is within a pixel or so of halfway between those above and below it.
+fn is_smooth(edges: [Int]) -> Bool {
+  every y in 1..edges.size - 1 { (edges[y - 1] - 2 * edges[y] + edges[y + 1]).abs() <= 2 }
+}
+
+test "a huge puddle or stone has a smooth edge, on the ground and in the picture" {
+  line = each("puddle 20000 50000 46751 from 0", "stone 20000 50000 46751")
+  text = "size 900 120\nants 0\nnest 5 5 3\nperiod day 1"
+  colony = finished_colony("{text}\n{line}")
+  print = print_without_trails(colony, zoom: 1)
+  soil = print_without_trails(finished_colony(text), zoom: 1)
+  blocked = colony.ground.blocked.map(row => row.count(is_blocked => is_blocked))
+  painted = List.filled_by(120, y => {
+    List.filled_by(900, x => print.at(x, y) != soil.at(x, y)).count(is_painted => is_painted)
+  })
+
+  expect 0 < blocked[0] < blocked[119] < 900
+  expect is_smooth(blocked) and is_smooth(painted)
+}
