@@ -1,3 +1,5 @@
+import math
+import ./geometry { Coordinate }
 import ./scene_file
 
 const setting = "size 60 40\nnest 2 2 1\nperiod all 100\n"
@@ -39,5 +41,25 @@ test "a stone covers its disc and at most a quarter more" (x: i8, y: i8, size: u
       if squared_distance <= radius * radius { expect is_stone }
       if squared_distance * 16 > radius * radius * 25 { expect not is_stone }
     }
+  }
+}
+
+type LargeRadius = Int where 100 <= it <= 65_535
+
+// Lumps bend an edge by at most 20 / radius. The 0.001 is a tenth of a pixel at the largest zoom.
+test "an edge bends no more sharply than its lumps do, at any place and radius" (
+  x: Coordinate,
+  y: Coordinate,
+  radius: LargeRadius,
+  turn: u8,
+) {
+  area = Disc { x, y, radius }
+  heading = shading.direction(math.tau * F32(turn) / 256)
+  on_circle = area.center().point() + heading * F32(radius)
+  on_edge = (on_circle + heading * depth(area, on_circle)).map(shading.round)
+  stride = each(shading.vec2(1, 0), shading.vec2(0, 1))
+  depths = List.filled_by(50, index => depth(area, on_edge + stride * F32(index - 25)))
+  for at in 1..depths.size - 1 {
+    expect (depths[at - 1] - 2 * depths[at] + depths[at + 1]).abs() <= 20 / F32(radius) + 0.001
   }
 }
