@@ -28,8 +28,9 @@
     reached a tone are inked.
 
 ## Other rules
-- Stones and puddles are lumpy. They swell up to a quarter past their radius, and may lie partly or
-  wholly outside the picture. The nest and the patches count as exact circles.
+- Stones and puddles are lumpy, with an edge that's a smooth curve at any place and radius. They swell
+  up to a quarter past their radius, and may lie partly or wholly outside the picture. The nest and
+  the patches count as exact circles.
 - The centers of the nest and the patches have to be in the picture, and no stone may cover the
   nest's.
 - The nest's center is its hole. Water that's on it from the start keeps the colony in until it

@@ -1,6 +1,6 @@
 // The shapes that the illustrator draws over.
 import math { tau }
-import shading { Vec2, direction, saturate }
+import vectors { Vec2, vec2 }
 import ./geometry { Disc, Vertex, units_per_pixel }
 import ./obstacles
 
@@ -8,13 +8,14 @@ import ./obstacles
 const samples_per_radius = 16
 
 // A sample is left out if the outline passes within this many pixels of it anyway.
-const tolerance: F32 = 0.03
+const tolerance: F64 = 0.03
 
 // The closed, lumpy outline of the stone or the puddle that was placed on this disc.
 pub fn lumpy_outline(area: Disc) -> List<Vertex> {
   count = samples_per_radius * area.radius
   offsets = List.filled_by(count + 1, index => {
-    heading = direction(tau * F32(index) / F32(count))
+    angle = tau * F64(index) / F64(count)
+    heading = vec2(angle.cos(), angle.sin())
     heading * obstacles.lumpy_radius(area, heading)
   })
 
@@ -23,12 +24,12 @@ pub fn lumpy_outline(area: Disc) -> List<Vertex> {
     .map(offset => Vertex { x: middle.x + in_units(offset.x), y: middle.y + in_units(offset.y) })
 }
 
-fn in_units(pixels: F32) -> Int {
+fn in_units(pixels: F64) -> Int {
   (pixels * units_per_pixel).round().to_int() else panic("an outline's radius is finite")
 }
 
 // Simplifies a line by the Douglas-Peucker method, and returns the start of each side that's left.
-fn thinned(line: [Vec2]) -> List<Vec2> {
+fn thinned(line: [Vec2<F64>]) -> List<Vec2<F64>> {
   (first, last) = (line[0], line[line.size - 1])
   furthest =
     line.find_max_by(point => distance_to_side(point, first, last)) else panic("a line has points")
@@ -36,8 +37,8 @@ fn thinned(line: [Vec2]) -> List<Vec2> {
   thinned(line[..furthest + 1]) + thinned(line[furthest..])
 }
 
-fn distance_to_side(point: Vec2, from: Vec2, to: Vec2) -> F32 {
+fn distance_to_side(point: Vec2<F64>, from: Vec2<F64>, to: Vec2<F64>) -> F64 {
   (offset, side) = (point - from, to - from)
   if from == to { return offset.length() }
-  (offset - side * saturate(offset.dot(side) / side.length_squared())).length()
+  (offset - side * (offset.dot(side) / side.length_squared()).clamp(0, 1)).length()
 }

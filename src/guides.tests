@@ -23,8 +23,7 @@ test "a small stone's outline goes around just the ground that it blocks" (
   }
 }
 
-// Rounding leaves steps of many pixels in the edge of a huge stone that's far from the origin.
-test "a huge stone's outline is within a pixel of the edge of the ground that it blocks" {
+test "a huge stone's outline keeps to the edge of the ground that it blocks" {
   area = each(
     Disc { x: 450, y: 5000, radius: 4000 },
     Disc { x: -65_535, y: 300, radius: 60_000 },
@@ -35,7 +34,8 @@ test "a huge stone's outline is within a pixel of the edge of the ground that it
   for y in area.y - area.radius..area.y + area.radius by area.radius / 20 {
     var x = area.x
     while obstacles.covers(area, Pixel { x, y }) { x += 1 }
-    expect matches_ground(outline, area, x - 1, y, 1) and matches_ground(outline, area, x, y, 1)
+    expect matches_ground(outline, area, x - 1, y, 0.05)
+      and matches_ground(outline, area, x, y, 0.05)
   }
 }
 

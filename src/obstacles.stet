@@ -1,5 +1,7 @@
 // Which pixels are under a stone or standing water at each step.
-import shading { Vec2, noise, smoothstep }
+import arrays
+import shading { noise }
+import vectors { Vec2, vec2 }
 import ./geometry { Disc, Extent, Pixel }
 import ./scene { Puddle, Scene }
 
@@ -8,22 +10,43 @@ pub type Mask = List<List<Bool>>
 
 // How far an outline may swell past its disc, as a share of the radius. `reach` has to allow for
 // it.
-const bulge: F32 = 0.25
+const bulge: F64 = 0.25
 
-// No pixel of a stone or a puddle is further than this from its center, across or down.
+// No part of a stone or a puddle is further than this from its center.
 pub fn reach(area: Disc) -> u32 { u32(area.radius + area.radius / 4 + 1) }
 
 // How far the outline of a stone or a puddle is from its center, along a unit vector.
 // The lumps only go outward, so stones whose discs overlap make a wall with no gap.
-pub fn lumpy_radius(area: Disc, heading: Vec2) -> F32 {
-  lump = smoothstep(0.15, 0.85, noise(heading * 1.3 + area.center().point() * 0.37))
-  F32(area.radius) * (1 + bulge * lump)
+// This is all in F64s, since a large radius would magnify an F32's rounding into steps.
+pub fn lumpy_radius(area: Disc, heading: Vec2<F64>) -> F64 {
+  height = fine_noise(heading * 1.3 + area.center().point().to_f64() * 0.37)
+  F64(area.radius) * (1 + bulge * eased((height - 0.15) / 0.7))
+}
+
+// The same as `noise`, which is only asked for its heights at whole numbers, where an F32 is exact.
+fn fine_noise(at: Vec2<F64>) -> F64 {
+  corner = vec2(at.x.floor(), at.y.floor())
+  (across, down) = (eased(at.x - corner.x), eased(at.y - corner.y))
+  [top, bottom] = arrays.map([corner.y, corner.y + 1], y => {
+    left = F64(noise(vec2(corner.x, y).to_f32()))
+    right = F64(noise(vec2(corner.x + 1, y).to_f32()))
+    left + (right - left) * across
+  })
+
+  top + (bottom - top) * down
+}
+
+// Goes smoothly from 0 to 1 as the share does, and is level outside that range.
+fn eased(share: F64) -> F64 {
+  inside = share.clamp(0, 1)
+  inside * inside * (3 - 2 * inside)
 }
 
 // How far inside the lumpy outline of a stone or a puddle a point is. It's negative outside.
-pub fn depth(area: Disc, point: Vec2) -> F32 {
-  offset = point - area.center().point()
-  lumpy_radius(area, offset.normalize_or_zero()) - offset.length()
+pub fn depth(area: Disc, point: Vec2<F32>) -> F32 {
+  offset = point.to_f64() - area.center().point().to_f64()
+  distance = offset.length()
+  F32(lumpy_radius(area, if distance > 0 { offset / distance } else { offset }) - distance)
 }
 
 // Whether the pixel is part of the stone or the puddle that was placed on this disc.

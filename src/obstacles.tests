@@ -63,3 +63,8 @@ test "an edge bends no more sharply than its lumps do, at any place and radius" 
     expect (depths[at - 1] - 2 * depths[at] + depths[at + 1]).abs() <= 20 / F32(radius) + 0.001
   }
 }
+
+test "the fine noise is the ordinary noise, where an F32 is precise enough" (x: i16, y: i16) {
+  at = vec2(F64(x), F64(y)) / 16
+  expect (fine_noise(at) - F64(noise(at.to_f32()))).abs() < 0.000001
+}

@@ -19,6 +19,11 @@ fn Spot.cover(self, depth: F32) -> F32 { saturate(depth / @width + 0.5) }
 
 fn Spot.offset_from(self, area: Disc) -> Vec2 { @point - area.center().point() }
 
+// A quick way to tell that the stone or the puddle on this disc covers none of the spot.
+fn Spot.is_beyond(self, area: Disc) -> Bool {
+  @offset_from(area).length() > F32(obstacles.reach(area)) + @width
+}
+
 pub fn soil(spot: Spot) -> Rgb {
   mottle = 0.5 * noise(spot.point / 70) + 0.3 * noise(spot.point / 13) + 0.2 * noise(spot.point / 2)
   srgb(0x130c09).mix(srgb(0x281b12), mottle)
@@ -90,6 +95,7 @@ fn leaf(under: Rgb, spot: Spot, green: Rgb, left: F32, wetness: F32) -> Rgb {
 }
 
 pub fn stone(under: Rgb, spot: Spot, area: Disc) -> Rgb {
+  if spot.is_beyond(area) { return under }
   offset = spot.offset_from(area)
   depth = obstacles.depth(area, spot.point)
   slope = offset / (offset.length() + depth)
