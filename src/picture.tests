@@ -265,3 +265,23 @@ test "a huge puddle or stone has a smooth edge, on the ground and in the picture
   expect 0 < blocked[0] < blocked[119] < 900
   expect is_smooth(blocked) and is_smooth(painted)
 }
+
+// The picture of a whole scene that has just a nest and these puddles.
+fn print_of_water(puddles: [Text]) -> Print {
+  setting = "size 200 200\nants 0\nnest 30 100 6\nperiod day 2000"
+  colony = finished_colony("{setting}\n{puddles.join("\n")}")
+  Print.read(ppm(colony, 2000, Film.new(colony.scene.size), zoom: 1))
+}
+
+fn stream(schedule: Str) -> List<Text> {
+  List.filled_by(21, index => "puddle 150 {10 * index} 25 {schedule}")
+}
+
+test "a stream that dried is as faint as one puddle that did" {
+  expect print_of_water(stream("from 0 to 1000")).at(150, 195) == Dot { r: 21, g: 41, b: 63 }
+}
+
+test "a puddle that keeps coming back is as faint as one that stood as long at a stretch" {
+  spells = List.filled_by(20, index => "puddle 150 100 25 from {100 * index} to {100 * index + 10}")
+  expect print_of_water(spells).at(150, 100) == Dot { r: 27, g: 31, b: 43 }
+}
