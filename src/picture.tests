@@ -2,6 +2,7 @@ import colors
 import ./exposure { Exposure }
 import ./geometry { Pixel }
 import ./ground { saturated }
+import ./obstacles
 import ./prints { Dot, Print }
 import ./scene_file
 
@@ -284,4 +285,85 @@ test "a stream that dried is as faint as one puddle that did" {
 test "a puddle that keeps coming back is as faint as one that stood as long at a stretch" {
   spells = List.filled_by(20, index => "puddle 150 100 25 from {100 * index} to {100 * index + 10}")
   expect print_of_water(spells).at(150, 100) == Dot { r: 27, g: 31, b: 43 }
+}
+
+type Step = Int where 0 <= it < 8
+type Lapse = Int where 1 <= it <= 8
+
+// Two or more of these in a picture of 24 by 18 often overlap.
+data Shower { x: Column, y: Row, radius: Radius, appears: Step, lasts: Lapse }
+
+fn Shower.area(self) -> Disc { Disc { x: @x, y: @y, radius: 2 * @radius } }
+
+fn Shower.line(self) -> Text {
+  "puddle {@x} {@y} {2 * @radius} from {@appears} to {@appears + @lasts}"
+}
+
+fn showery_scene(showers: [Shower]) -> Text {
+  lines = showers.map(shower => shower.line()).join("\n")
+  "size 24 18\nants 0\nnest 12 3 3\npatch oak 20 13 4 5\nperiod all 7\n{lines}"
+}
+
+// The picture of steps 2 to 6, so that water may stand before it, during it and after it.
+fn print_of_showers(showers: [Shower], zoom: Zoom = 1) -> Print {
+  colony = finished_colony(showery_scene(showers))
+  Print.read(ppm(colony, 5, Film.new(colony.scene.size), zoom))
+}
+
+// For how many of those steps each pixel blocked the ants.
+fn wet_steps(showers: [Shower]) -> List<List<Int>> {
+  var colony = Colony.new(scene_file.parse(showery_scene(showers)))
+  var counts = List.filled(18, List.filled(24, 0))
+  for step in 0..7 {
+    colony.advance()
+    for y, row in colony.ground.blocked {
+      for x, is_blocked in row { counts[y][x] += Int(is_blocked and step >= 2) }
+    }
+  }
+
+  counts
+}
+
+// The pictures of this puddle alone, if it stood for none of those steps, for one, and so on.
+fn lone_prints(shower: Shower) -> List<Print> {
+  List.filled_by(6, lasts => {
+    print_of_showers(if lasts == 0 { [] } else { [Shower { ..shower, appears: 2, lasts }] })
+  })
+}
+
+fn Dot.is_like(self, other: Dot) -> Bool {
+  (@r - other.r).abs() <= 1 and (@g - other.g).abs() <= 1 and (@b - other.b).abs() <= 1
+}
+
+test "a spot looks as it would under a lone puddle that stood for all of its wet steps" (
+  showers: [Shower; 4],
+) {
+  (print, alone) = (print_of_showers(showers), showers.map(lone_prints))
+  for y, row in wet_steps(showers) {
+    for x, steps in row {
+      depths = showers.map(shower => obstacles.depth(shower.area(), Pixel { x, y }.point()))
+      if depths.any(depth => depth.abs() < 0.5) { continue }  // A shore is blended.
+      expect alone.any(prints => print.at(x, y).is_like(prints[steps].at(x, y)))
+    }
+  }
+}
+
+// The puddle's line as one line for each of its steps before the scene ends.
+fn Shower.split(self) -> List<Shower> {
+  List.filled_by(min(@lasts, 8 - @appears), step => {
+    Shower { ..self, appears: @appears + step, lasts: 1 }
+  })
+}
+
+fn Print.is_like(self, other: Print) -> Bool {
+  every at, dot in @dots { dot.is_like(other.dots[at]) }
+}
+
+test "repeating a puddle's line, or splitting its schedule, changes no picture" (
+  showers: [Shower; 3],
+) {
+  zoom: Zoom = each(1, 2)
+  rewritten =
+    each(showers.flat_map(shower => [shower, shower]), showers.flat_map(shower => shower.split()))
+  expect print_of_showers(rewritten, zoom).is_like(print_of_showers(showers, zoom))
 }
