@@ -287,6 +287,11 @@ test "a puddle that keeps coming back is as faint as one that stood as long at a
   expect print_of_water(spells).at(150, 100) == Dot { r: 27, g: 31, b: 43 }
 }
 
+test "a stream is deep all along its middle" {
+  print = print_of_water(stream("from 0"))
+  for y in 0..200 { expect print.at(150, y) == Dot { r: 18, g: 48, b: 74 } }
+}
+
 type Step = Int where 0 <= it < 8
 type Lapse = Int where 1 <= it <= 8
 
