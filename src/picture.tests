@@ -340,15 +340,23 @@ fn Dot.is_like(self, other: Dot) -> Bool {
   (@r - other.r).abs() <= 1 and (@g - other.g).abs() <= 1 and (@b - other.b).abs() <= 1
 }
 
-test "a spot looks as it would under a lone puddle that stood for all of its wet steps" (
+test "a spot looks as it would if its deepest puddle alone stood for all of its wet steps" (
   showers: [Shower; 4],
 ) {
-  (print, alone) = (print_of_showers(showers), showers.map(lone_prints))
+  print = print_of_showers(showers)
+  seen = showers.filter(shower => shower.appears < 7 and shower.appears + shower.lasts > 2)
+  (alone, dry) = (seen.map(lone_prints), print_of_showers([]))
   for y, row in wet_steps(showers) {
     for x, steps in row {
-      depths = showers.map(shower => obstacles.depth(shower.area(), Pixel { x, y }.point()))
+      depths = seen.map(shower => obstacles.depth(shower.area(), Pixel { x, y }.point()))
       if depths.any(depth => depth.abs() < 0.5) { continue }  // A shore is blended.
-      expect alone.any(prints => print.at(x, y).is_like(prints[steps].at(x, y)))
+
+      // A puddle darkens toward its middle, whatever its size. The larger one wins a tie.
+      deepest = List
+        .filled_by(seen.size, at => (depths[at], F32(seen[at].area().radius)))
+        .find_max_by(((depth, radius)) => (depth / radius, radius))
+      expected = if deepest is some(at) { alone[at][steps] } else { dry }
+      expect print.at(x, y).is_like(expected.at(x, y))
     }
   }
 }
@@ -364,11 +372,15 @@ fn Print.is_like(self, other: Print) -> Bool {
   every at, dot in @dots { dot.is_like(other.dots[at]) }
 }
 
-test "repeating a puddle's line, or splitting its schedule, changes no picture" (
+test "reordering puddle lines, repeating them or splitting their schedules changes no picture" (
   showers: [Shower; 3],
 ) {
   zoom: Zoom = each(1, 2)
-  rewritten =
-    each(showers.flat_map(shower => [shower, shower]), showers.flat_map(shower => shower.split()))
+  rewritten = each(
+    showers.reversed(),
+    [showers[1], showers[2], showers[0]],
+    showers.flat_map(shower => [shower, shower]),
+    showers.flat_map(shower => shower.split()),
+  )
   expect print_of_showers(rewritten, zoom).is_like(print_of_showers(showers, zoom))
 }
