@@ -1,9 +1,9 @@
 # Notes
 
 ## Open questions about the spec
-- Should `despeckle` ink over a small stone or puddle that a trail rings? Its ticket fills every pixel
-  of a pinhole, but rule 11 keeps ink off a stone, and off water that stood throughout. The rule is
-  kept: those pixels stay clear, and the rest of the pinhole is filled.
+- Should puddles that overlap, but never stand together, be painted as one water too? The ticket only
+  says so of those that stand together. They are: a spot is as deep as in the deepest puddle that
+  stood on it at any step of the exposure. So a brief flood darkens a lasting puddle's shallows.
 
 ## Rules that must always hold
 1. No ant walks through a stone or standing water.
@@ -26,6 +26,8 @@
 13. The same scene and zoom always give the same `trails.svg`.
 14. Without a `despeckle` line, or with `despeckle 0`, nothing is cleaned: just the pixels whose scent
     reached a tone are inked.
+15. Reordering puddle lines, repeating one, or splitting its schedule over several lines changes no
+    picture, beyond rounding a color by 1.
 
 ## Other rules
 - Stones and puddles are lumpy, with an edge that's a smooth curve at any place and radius. They swell
@@ -48,6 +50,7 @@
   the nest. Then it walks on, at most to the spot that it set out for.
 - An ant only cuts from the patch that it's making for, and walks over any others.
 - Reordering the patch lines may grow different trails, as another seed does, but favors no patch.
+- A patch between the nest and a nearby border may get only a faint trail.
 - A scout turns back when a detour takes too long, so few find a patch that's at the end of a maze,
   or nearly walled in.
 - An ant in a dead end follows the obstacle's edge, and leaves it after two laps that brought it no
@@ -56,8 +59,11 @@
 - Scent takes about 90 steps to fade by half, so an abandoned route shows faintly in the next
   period's picture.
 - A bare patch is still reported as linked if a strong trail reaches it.
-- A puddle that stood for only part of an exposure is painted fainter, with the trails from its dry
-  time on top. Leaves are painted as they are when the exposure ends.
+- Water that stood for only part of an exposure is painted fainter, with the trails from its dry time
+  on top. How faint it is, and its tint on the nest and the leaves, depend only on the share of the
+  steps at which any puddle covered that spot. Leaves are painted as they are when the exposure ends.
+- Overlapping puddles look like one water. A spot looks as it does in the puddle that makes it
+  deepest, which is the one that it's furthest inside of, as a share of the radius.
 - The flooded parts of the nest and the leaves show through the water, tinted blue. Wet or dry, they
   hide the trails under them. Stones stay above the water.
 - A zoomed shore is a smooth curve, as a stone's edge is, and doesn't follow the grid's squares. So

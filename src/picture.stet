@@ -3,8 +3,8 @@ import shading { Rgb, vec2 }
 import ./colony { Colony }
 import ./exposure { Film }
 import ./geometry { Disc, Extent }
-import ./scene { Puddle }
 import ./scenery { Spot }
+import ./water { Water }
 
 // How many of the picture's pixels go across one of the grid's.
 pub type Zoom = Int where 1 <= it <= 100
@@ -23,7 +23,7 @@ pub fn largest_zoom(size: Extent) -> Int {
 // Something to paint, with how much of it there is, from 0 to 1.
 data Prop { area: Disc, amount: F32 = 1 }
 
-type Props { puddles: List<Prop>, nests: List<Prop>, patches: List<Prop>, stones: List<Prop> }
+type Props { water: Water, nests: List<Prop>, patches: List<Prop>, stones: List<Prop> }
 
 // The picture of the colony's last `steps` steps, whose trails are on the film.
 pub fn ppm(colony: Colony, steps: Int, film: Film, zoom: Zoom) -> List<u8> {
@@ -49,10 +49,7 @@ fn Props.of(colony: Colony, steps: Int) -> Props {
   scene = colony.scene
   end = colony.step + 1
   Props {
-    puddles: scene.puddles.map(puddle => Prop {
-      area: puddle.area,
-      amount: share_standing(puddle, end - steps, end).sqrt(),
-    }),
+    water: Water.during(scene.puddles, end - steps, end),
     nests: [Prop { area: scene.nest }],
     patches: List.filled_by(scene.patches.size, index => {
       patch = scene.patches[index]
@@ -63,22 +60,14 @@ fn Props.of(colony: Colony, steps: Int) -> Props {
   }
 }
 
-// The share of the steps `start..end` for which the puddle stood.
-fn share_standing(puddle: Puddle, start: Int, end: Int) -> F32 {
-  overlap = min(puddle.dries else end, end) - max(puddle.appears, start)
-  F32(max(overlap, 0)) / F32(end - start)
-}
-
 fn Props.near_row(self, y: F32) -> Props {
   Props {
-    puddles: @puddles.filter(prop => prop.is_near_row(y)),
-    nests: @nests.filter(prop => prop.is_near_row(y)),
-    patches: @patches.filter(prop => prop.is_near_row(y)),
-    stones: @stones.filter(prop => prop.is_near_row(y)),
+    water: @water.near_row(y),
+    nests: @nests.filter(prop => scenery.is_near_row(prop.area, y)),
+    patches: @patches.filter(prop => scenery.is_near_row(prop.area, y)),
+    stones: @stones.filter(prop => scenery.is_near_row(prop.area, y)),
   }
 }
-
-fn Prop.is_near_row(self, y: F32) -> Bool { (y - F32(@area.y)).abs() <= scenery.extent(@area) }
 
 fn each_near(props: [Prop], spot: Spot, visit: fn(Prop)) {
   for prop in props {
@@ -86,33 +75,22 @@ fn each_near(props: [Prop], spot: Spot, visit: fn(Prop)) {
   }
 }
 
-// From 0 to 1, however many puddles overlap at the spot.
-fn Props.wetness(self, spot: Spot) -> F32 {
-  var dryness: F32 = 1
-  each_near(@puddles, spot, prop => {
-    dryness *= 1 - scenery.water_cover(spot, prop.area, prop.amount)
-  })
-
-  1 - dryness
-}
-
 // The water goes under the trails, so that a route from before it rose still shows. The nest and
 // the leaves go over the trails, so where they're flooded they take on the water's color instead.
 fn paint(spot: Spot, props: Props, film: Film) -> Rgb {
-  var color = scenery.soil(spot)
-  each_near(props.puddles, spot, prop => {
-    color = scenery.water(color, spot, prop.area, prop.amount)
-  })
+  var color = scenery.soil(spot), wetness: F32 = 0
+  if props.water.at(spot) is some(flood) {
+    color = scenery.water(color, spot, flood)
+    wetness = flood.wetness
+  }
 
   glow = film.glow_at(spot.point)
   color = color * (1 - glow.cover) + glow.light
 
-  each_near(props.nests, spot, prop => {
-    color = scenery.nest(color, spot, prop.area, props.wetness(spot))
-  })
+  each_near(props.nests, spot, prop => { color = scenery.nest(color, spot, prop.area, wetness) })
 
   each_near(props.patches, spot, prop => {
-    color = scenery.leaves(color, spot, prop.area, prop.amount, props.wetness(spot))
+    color = scenery.leaves(color, spot, prop.area, prop.amount, wetness)
   })
 
   each_near(props.stones, spot, prop => { color = scenery.stone(color, spot, prop.area) })

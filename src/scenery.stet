@@ -9,18 +9,24 @@ import ./obstacles
 // blended.
 pub data Spot { point: Vec2, width: F32 }
 
+// The water on a spot. `wetness` is how strongly it shows, from 0 to 1. The spot is `depth` inside
+// the shore of the puddle that makes it deepest, which has this radius.
+pub data Flood { wetness: F32, depth: F32, radius: F32 }
+
 const toward_sun = vec3(-0.45, -0.55, 0.7)
 
 // Nothing that's painted for a disc is further than this from its center.
 pub fn extent(area: Disc) -> F32 { F32(area.radius) * 1.7 + 2 }
 
+pub fn is_near_row(area: Disc, y: F32) -> Bool { (y - F32(area.y)).abs() <= extent(area) }
+
 // How much of the spot is covered by a shape that it's `depth` inside of.
-fn Spot.cover(self, depth: F32) -> F32 { saturate(depth / @width + 0.5) }
+pub fn Spot.cover(self, depth: F32) -> F32 { saturate(depth / @width + 0.5) }
 
 fn Spot.offset_from(self, area: Disc) -> Vec2 { @point - area.center().point() }
 
 // A quick way to tell that the stone or the puddle on this disc covers none of the spot.
-fn Spot.is_beyond(self, area: Disc) -> Bool {
+pub fn Spot.is_beyond(self, area: Disc) -> Bool {
   @offset_from(area).length() > F32(obstacles.reach(area)) + @width
 }
 
@@ -29,18 +35,12 @@ pub fn soil(spot: Spot) -> Rgb {
   srgb(0x130c09).mix(srgb(0x281b12), mottle)
 }
 
-// `presence` is from 0 to 1. In a long exposure, water that stood for part of the time is fainter.
-pub fn water(under: Rgb, spot: Spot, area: Disc, presence: F32) -> Rgb {
-  depth = obstacles.depth(area, spot.point)
-  deepness = smoothstep(0, F32(area.radius) * 0.6, depth)
+pub fn water(under: Rgb, spot: Spot, flood: Flood) -> Rgb {
+  Flood { wetness, depth, radius } = flood
+  deepness = smoothstep(0, radius * 0.6, depth)
   ripple = smoothstep(0.7, 1, (depth * 0.45 + 5 * noise(spot.point / 28)).sin()) * (1 - deepness)
   color = srgb(0x27586b).mix(srgb(0x12304a), deepness).mix(srgb(0x4c8ba0), 0.3 * ripple)
-  under.mix(color, presence * spot.cover(depth))
-}
-
-// How much of the spot a puddle covers, from 0 to 1, just as `water` paints it.
-pub fn water_cover(spot: Spot, area: Disc, presence: F32) -> F32 {
-  presence * spot.cover(obstacles.depth(area, spot.point))
+  under.mix(color, wetness)
 }
 
 // How a color looks through water, which soaks up its red and adds blue. `wetness` is from 0 to 1.

@@ -1,14 +1,17 @@
 import shading { black, white }
 import ./geometry { Pixel }
+import ./scene { Puddle }
+import ./water { Water }
 
 type Kind = stone | water | nest | leaves
 
 // How much of what's under it the thing hides at this pixel, from 0 to 1.
 fn hidden_by(kind: Kind, area: Disc, pixel: Pixel) -> F32 {
   spot = Spot { point: pixel.point(), width: 1 }
+  lasting = Water.during([Puddle { area, appears: 0, dries: none }], 0, 1)
   over = [black, white].map(under => match kind {
     :stone => stone(under, spot, area)
-    :water => water(under, spot, area, presence: 1)
+    :water => if lasting.at(spot) is some(flood) { water(under, spot, flood) } else { under }
     :nest => nest(under, spot, area, wetness: 0)
     :leaves => leaves(under, spot, area, left: 1, wetness: 0)
   })

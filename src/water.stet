@@ -1,0 +1,83 @@
+// What a long exposure sees of the puddles, taken together as one body of water.
+import ./geometry { Disc }
+import ./obstacles
+import ./scene { Puddle }
+import ./scenery { Flood, Spot }
+
+// A puddle that stood for the steps `start..end` of the exposure.
+data Spell { area: Disc, start: Int, end: Int }
+
+// The spells are in order of their starts.
+pub type Water { steps: Int, spells: List<Spell> }
+
+// A puddle that covers some of a spot. `cover` is less than 1 only on its shore.
+data Touch { spell: Spell, depth: F32, cover: F32 }
+
+// The water in an exposure of the steps `start..end`.
+pub fn Water.during(puddles: [Puddle], start: Int, end: Int) -> Water {
+  spells = puddles
+    .filter(puddle => obstacles.stands_during(puddle, start, end))
+    .map(puddle => Spell {
+      area: puddle.area,
+      start: max(puddle.appears, start),
+      end: min(puddle.dries else end, end),
+    })
+
+  Water { steps: end - start, spells: spells.sorted_by(spell => spell.start) }
+}
+
+// Leaves out the puddles that can't show in this row.
+pub fn Water.near_row(self, y: F32) -> Water {
+  Water { steps: @steps, spells: @spells.filter(spell => scenery.is_near_row(spell.area, y)) }
+}
+
+// None if the spot was dry throughout.
+pub fn Water.at(self, spot: Spot) -> Flood? {
+  var touches = List<Touch>()
+  for spell in @spells {
+    if spot.is_beyond(spell.area) { continue }
+    depth = obstacles.depth(spell.area, spot.point)
+    if spot.cover(depth) > 0 {
+      touches.push(Touch { spell, depth, cover: spot.cover(depth) })
+    }
+  }
+
+  // The radius settles a tie, so that the order of the lines never does.
+  deepest = try touches.max_by(touch => (touch.depth / touch.radius(), touch.radius()))
+  Flood { wetness: wetness(touches, @steps), depth: deepest.depth, radius: deepest.radius() }
+}
+
+fn Touch.radius(self) -> F32 { F32(@spell.area.radius) }
+
+// Shores divide a spot into strips, each under the puddles that cover at least that much of it. A
+// strip shows as strongly as the square root of the share of the steps at which it was wet.
+fn wetness(touches: [Touch], steps: Int) -> F32 {
+  var total: F32 = 0, done: F32 = 0
+  while next_cover(touches, above: done) is some(cover) {
+    total += (cover - done) * (F32(wet_steps(touches, cover)) / F32(steps)).sqrt()
+    done = cover
+  }
+
+  total
+}
+
+fn next_cover(touches: [Touch], above: F32) -> F32? {
+  var least: F32? = none
+  for touch in touches {
+    if touch.cover > above { least = min(least else touch.cover, touch.cover) }
+  }
+
+  least
+}
+
+// At how many steps any puddle covered this much of the spot. Spells that overlap count once.
+fn wet_steps(touches: [Touch], cover: F32) -> Int {
+  var count = 0, counted_until = 0
+  for touch in touches {
+    if touch.cover < cover or touch.spell.end <= counted_until { continue }
+    count += touch.spell.end - max(touch.spell.start, counted_until)
+    counted_until = touch.spell.end
+  }
+
+  count
+}
