@@ -2,7 +2,7 @@
 import math { tau }
 import vectors { Vec2, vec2 }
 import ./geometry { Disc, Vertex, units_per_pixel }
-import ./obstacles
+import ./obstacles { Shape }
 
 // An outline is sampled this many times for each pixel of its radius, which is every half pixel.
 const samples_per_radius = 16
@@ -12,11 +12,11 @@ const tolerance: F64 = 0.03
 
 // The closed, lumpy outline of the stone or the puddle that was placed on this disc.
 pub fn lumpy_outline(area: Disc) -> List<Vertex> {
-  count = samples_per_radius * area.radius
+  (shape, count) = (Shape.of(area), samples_per_radius * area.radius)
   offsets = List.filled_by(count + 1, index => {
     angle = tau * F64(index) / F64(count)
     heading = vec2(angle.cos(), angle.sin())
-    heading * obstacles.lumpy_radius(area, heading)
+    heading * shape.radius(heading)
   })
 
   middle = area.center().middle()

@@ -1,5 +1,4 @@
 // Which pixels are under a stone or standing water at each step.
-import arrays
 import shading { noise }
 import vectors { Vec2, vec2 }
 import ./geometry { Disc, Extent, Pixel }
@@ -15,25 +14,42 @@ const bulge: F64 = 0.25
 // No part of a stone or a puddle is further than this from its center.
 pub fn reach(area: Disc) -> u32 { u32(area.radius + area.radius / 4 + 1) }
 
-// How far the outline of a stone or a puddle is from its center, along a unit vector.
-// The lumps only go outward, so stones whose discs overlap make a wall with no gap.
-// This is all in F64s, since a large radius would magnify an F32's rounding into steps.
-pub fn lumpy_radius(area: Disc, heading: Vec2<F64>) -> F64 {
-  height = fine_noise(heading * 1.3 + area.center().point().to_f64() * 0.37)
-  F64(area.radius) * (1 + bulge * eased((height - 0.15) / 0.7))
+// The lumpy shape of the stone or the puddle that was placed on a disc. Its lumps are the heights
+// of noise along a small circle. `heights` has those at the whole numbers around that circle, whose
+// center is at `middle` among them. The rest is worked out in F64s, since a large radius would
+// magnify an F32's rounding into steps.
+pub type Shape { pub readonly area: Disc, middle: Vec2<F64>, heights: [[F32; 5]; 5] }
+
+pub fn Shape.of(area: Disc) -> Shape {
+  claim result.area == area
+
+  center = area.center().point().to_f64() * 0.37
+  corner = center.map(each => (each - 1.5).floor())
+  var heights = [[F32(0); 5]; 5]
+  for y in 0..5 {
+    for x in 0..5 {
+      heights[y][x] = noise((corner + vec2(F64(x), F64(y))).to_f32())
+    }
+  }
+
+  Shape { area, middle: center - corner, heights }
 }
 
-// The same as `noise`, which is only asked for its heights at whole numbers, where an F32 is exact.
-fn fine_noise(at: Vec2<F64>) -> F64 {
-  corner = vec2(at.x.floor(), at.y.floor())
-  (across, down) = (eased(at.x - corner.x), eased(at.y - corner.y))
-  [top, bottom] = arrays.map([corner.y, corner.y + 1], y => {
-    left = F64(noise(vec2(corner.x, y).to_f32()))
-    right = F64(noise(vec2(corner.x + 1, y).to_f32()))
-    left + (right - left) * across
-  })
+// How far the outline is from the center, along a unit vector. The lumps only go outward, so stones
+// whose discs overlap make a wall with no gap.
+pub fn Shape.radius(self, heading: Vec2<F64>) -> F64 {
+  lump = eased((@height(@middle + heading * 1.3) - 0.15) / 0.7)
+  F64(@area.radius) * (1 + bulge * lump)
+}
 
-  top + (bottom - top) * down
+// Blends the four heights around a place, as `noise` does.
+fn Shape.height(self, at: Vec2<F64>) -> F64 {
+  x = at.x.floor().to_int(0, 3) else panic("the circle is among the heights")
+  y = at.y.floor().to_int(0, 3) else panic("the circle is among the heights")
+  left = vec2(@heights[y][x], @heights[y + 1][x]).to_f64()
+  right = vec2(@heights[y][x + 1], @heights[y + 1][x + 1]).to_f64()
+  column = left.mix(right, eased(at.x - F64(x)))
+  column.x + (column.y - column.x) * eased(at.y - F64(y))
 }
 
 // Goes smoothly from 0 to 1 as the share does, and is level outside that range.
@@ -42,11 +58,18 @@ fn eased(share: F64) -> F64 {
   inside * inside * (3 - 2 * inside)
 }
 
-// How far inside the lumpy outline of a stone or a puddle a point is. It's negative outside.
-pub fn depth(area: Disc, point: Vec2<F32>) -> F32 {
-  offset = point.to_f64() - area.center().point().to_f64()
+// How far inside the outline a point is. It's negative outside.
+pub fn Shape.depth(self, point: Vec2<F32>) -> F32 {
+  offset = point.to_f64() - @area.center().point().to_f64()
   distance = offset.length()
-  F32(lumpy_radius(area, if distance > 0 { offset / distance } else { offset }) - distance)
+  F32(@radius(if distance > 0 { offset / distance } else { offset }) - distance)
+}
+
+pub fn Shape.covers(self, pixel: Pixel) -> Bool {
+  claim if @area.covers(pixel) { result }
+  claim if result { @area.is_near(pixel, reach(@area)) }
+
+  @area.covers(pixel) or (@area.is_near(pixel, reach(@area)) and @depth(pixel.point()) >= 0)
 }
 
 // Whether the pixel is part of the stone or the puddle that was placed on this disc.
@@ -54,7 +77,7 @@ pub fn covers(area: Disc, pixel: Pixel) -> Bool {
   claim if area.covers(pixel) { result }
   claim if result { area.is_near(pixel, reach(area)) }
 
-  area.covers(pixel) or (area.is_near(pixel, reach(area)) and depth(area, pixel.point()) >= 0)
+  Shape.of(area).covers(pixel)
 }
 
 pub spec fn is_blocked(scene: Scene, step: Int, pixel: Pixel) -> Bool {
@@ -154,7 +177,8 @@ fn mark(edit row: [Bool], y: Int, area: Disc) {
   claim every x in 0..row.size { row[x] == ((old row)[x] or covers(area, Pixel { x, y })) }
 
   if not area.is_near(Pixel { x: area.x, y }, reach(area)) { return }
+  shape = Shape.of(area)
   for x in max(area.x - reach(area), 0)..min(area.x + reach(area) + 1, row.size) {
-    if covers(area, Pixel { x, y }) { row[x] = true }
+    if shape.covers(Pixel { x, y }) { row[x] = true }
   }
 }

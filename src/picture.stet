@@ -3,6 +3,7 @@ import shading { Rgb, vec2 }
 import ./colony { Colony }
 import ./exposure { Film }
 import ./geometry { Disc, Extent }
+import ./obstacles { Shape }
 import ./scenery { Spot }
 import ./water { Water }
 
@@ -23,7 +24,7 @@ pub fn largest_zoom(size: Extent) -> Int {
 // Something to paint, with how much of it there is, from 0 to 1.
 data Prop { area: Disc, amount: F32 = 1 }
 
-type Props { water: Water, nests: List<Prop>, patches: List<Prop>, stones: List<Prop> }
+type Props { water: Water, nests: List<Prop>, patches: List<Prop>, stones: List<Shape> }
 
 // The picture of the colony's last `steps` steps, whose trails are on the film.
 pub fn ppm(colony: Colony, steps: Int, film: Film, zoom: Zoom) -> List<u8> {
@@ -56,7 +57,7 @@ fn Props.of(colony: Colony, steps: Int) -> Props {
       left = colony.harvest.at_patch[index]
       Prop { area: patch.area, amount: if left == 0 { 0 } else { F32(left) / F32(patch.pieces) } }
     }),
-    stones: scene.stones.map(area => Prop { area }),
+    stones: scene.stones.map(Shape.of),
   }
 }
 
@@ -65,7 +66,7 @@ fn Props.near_row(self, y: F32) -> Props {
     water: @water.near_row(y),
     nests: @nests.filter(prop => scenery.is_near_row(prop.area, y)),
     patches: @patches.filter(prop => scenery.is_near_row(prop.area, y)),
-    stones: @stones.filter(prop => scenery.is_near_row(prop.area, y)),
+    stones: @stones.filter(stone => scenery.is_near_row(stone.area, y)),
   }
 }
 
@@ -93,7 +94,7 @@ fn paint(spot: Spot, props: Props, film: Film) -> Rgb {
     color = scenery.leaves(color, spot, prop.area, prop.amount, wetness)
   })
 
-  each_near(props.stones, spot, prop => { color = scenery.stone(color, spot, prop.area) })
+  for stone in props.stones { color = scenery.stone(color, spot, stone) }
   color
 }
 

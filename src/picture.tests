@@ -2,7 +2,6 @@ import colors
 import ./exposure { Exposure }
 import ./geometry { Pixel }
 import ./ground { saturated }
-import ./obstacles
 import ./prints { Dot, Print }
 import ./scene_file
 
@@ -348,7 +347,7 @@ test "a spot looks as it would if its deepest puddle alone stood for all of its 
   (alone, dry) = (seen.map(lone_prints), print_of_showers([]))
   for y, row in wet_steps(showers) {
     for x, steps in row {
-      depths = seen.map(shower => obstacles.depth(shower.area(), Pixel { x, y }.point()))
+      depths = seen.map(shower => Shape.of(shower.area()).depth(Pixel { x, y }.point()))
       if depths.any(depth => depth.abs() < 0.5) { continue }  // A shore is blended.
 
       // A puddle darkens toward its middle, whatever its size. The larger one wins a tie.

@@ -3,7 +3,7 @@
 import math { tau }
 import shading { Rgb, Vec2, direction, fract, noise, saturate, smoothstep, srgb, vec2, vec3 }
 import ./geometry { Disc }
-import ./obstacles
+import ./obstacles { Shape }
 
 // A place on the grid, and the width there of one pixel of the picture, over which edges are
 // blended.
@@ -27,7 +27,7 @@ fn Spot.offset_from(self, area: Disc) -> Vec2 { @point - area.center().point() }
 
 // A quick way to tell that the stone or the puddle on this disc covers none of the spot.
 pub fn Spot.is_beyond(self, area: Disc) -> Bool {
-  @offset_from(area).length() > F32(obstacles.reach(area)) + @width
+  @offset_from(area).length_squared() > (F32(obstacles.reach(area)) + @width).powi(2)
 }
 
 pub fn soil(spot: Spot) -> Rgb {
@@ -35,11 +35,15 @@ pub fn soil(spot: Spot) -> Rgb {
   srgb(0x130c09).mix(srgb(0x281b12), mottle)
 }
 
+const shallow_water = srgb(0x27586b)
+const deep_water = srgb(0x12304a)
+const ripple_crest = srgb(0x4c8ba0)
+
 pub fn water(under: Rgb, spot: Spot, flood: Flood) -> Rgb {
   Flood { wetness, depth, radius } = flood
   deepness = smoothstep(0, radius * 0.6, depth)
   ripple = smoothstep(0.7, 1, (depth * 0.45 + 5 * noise(spot.point / 28)).sin()) * (1 - deepness)
-  color = srgb(0x27586b).mix(srgb(0x12304a), deepness).mix(srgb(0x4c8ba0), 0.3 * ripple)
+  color = shallow_water.mix(deep_water, deepness).mix(ripple_crest, 0.3 * ripple)
   under.mix(color, wetness)
 }
 
@@ -94,10 +98,9 @@ fn leaf(under: Rgb, spot: Spot, green: Rgb, left: F32, wetness: F32) -> Rgb {
   under.mix(flooded(green * shade, wetness), blade).mix(flooded(srgb(0xb5d377), wetness), 0.8 * rib)
 }
 
-pub fn stone(under: Rgb, spot: Spot, area: Disc) -> Rgb {
-  if spot.is_beyond(area) { return under }
-  offset = spot.offset_from(area)
-  depth = obstacles.depth(area, spot.point)
+pub fn stone(under: Rgb, spot: Spot, shape: Shape) -> Rgb {
+  if spot.is_beyond(shape.area) { return under }
+  (offset, depth) = (spot.offset_from(shape.area), shape.depth(spot.point))
   slope = offset / (offset.length() + depth)
   normal = vec3(slope.x, slope.y, saturate(1 - slope.length_squared()).sqrt())
   grain = 0.65 * noise(spot.point / 9) + 0.35 * noise(spot.point / 1.8)

@@ -10,7 +10,7 @@ fn hidden_by(kind: Kind, area: Disc, pixel: Pixel) -> F32 {
   spot = Spot { point: pixel.point(), width: 1 }
   lasting = Water.during([Puddle { area, appears: 0, dries: none }], 0, 1)
   over = [black, white].map(under => match kind {
-    :stone => stone(under, spot, area)
+    :stone => stone(under, spot, Shape.of(area))
     :water => if lasting.at(spot) is some(flood) { water(under, spot, flood) } else { under }
     :nest => nest(under, spot, area, wetness: 0)
     :leaves => leaves(under, spot, area, left: 1, wetness: 0)

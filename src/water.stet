@@ -1,24 +1,23 @@
 // What a long exposure sees of the puddles, taken together as one body of water.
-import ./geometry { Disc }
-import ./obstacles
+import ./obstacles { Shape }
 import ./scene { Puddle }
 import ./scenery { Flood, Spot }
 
 // A puddle that stood for the steps `start..end` of the exposure.
-data Spell { area: Disc, start: Int, end: Int }
+data Spell { shape: Shape, start: Int, end: Int }
 
 // The spells are in order of their starts.
 pub type Water { steps: Int, spells: List<Spell> }
 
 // A puddle that covers some of a spot. `cover` is less than 1 only on its shore.
-data Touch { spell: Spell, depth: F32, cover: F32 }
+data Touch { spell: read Spell, depth: F32, cover: F32 }
 
 // The water in an exposure of the steps `start..end`.
 pub fn Water.during(puddles: [Puddle], start: Int, end: Int) -> Water {
   spells = puddles
     .filter(puddle => obstacles.stands_during(puddle, start, end))
     .map(puddle => Spell {
-      area: puddle.area,
+      shape: Shape.of(puddle.area),
       start: max(puddle.appears, start),
       end: min(puddle.dries else end, end),
     })
@@ -28,15 +27,15 @@ pub fn Water.during(puddles: [Puddle], start: Int, end: Int) -> Water {
 
 // Leaves out the puddles that can't show in this row.
 pub fn Water.near_row(self, y: F32) -> Water {
-  Water { steps: @steps, spells: @spells.filter(spell => scenery.is_near_row(spell.area, y)) }
+  Water { steps: @steps, spells: @spells.filter(spell => scenery.is_near_row(spell.shape.area, y)) }
 }
 
 // None if the spot was dry throughout.
 pub fn Water.at(self, spot: Spot) -> Flood? {
   var touches = List<Touch>()
   for spell in @spells {
-    if spot.is_beyond(spell.area) { continue }
-    depth = obstacles.depth(spell.area, spot.point)
+    if spot.is_beyond(spell.shape.area) { continue }
+    depth = spell.shape.depth(spot.point)
     if spot.cover(depth) > 0 {
       touches.push(Touch { spell, depth, cover: spot.cover(depth) })
     }
@@ -47,7 +46,7 @@ pub fn Water.at(self, spot: Spot) -> Flood? {
   Flood { wetness: wetness(touches, @steps), depth: deepest.depth, radius: deepest.radius() }
 }
 
-fn Touch.radius(self) -> F32 { F32(@spell.area.radius) }
+fn Touch.radius(self) -> F32 { F32(@spell.shape.area.radius) }
 
 // Shores divide a spot into strips, each under the puddles that cover at least that much of it. A
 // strip shows as strongly as the square root of the share of the steps at which it was wet.
