@@ -5,7 +5,7 @@ import ./errand { Errand, Situation }
 import ./geometry { Pixel }
 import ./ground { Ground, footprint, lingering_scent, saturated, scent_beside }
 import ./harvest { Harvest, is_moved_by_ants, one_more_move }
-import ./obstacles { is_blocked, is_on_soil }
+import ./obstacles { Blockage, is_blocked, is_on_soil }
 import ./scene { Scene }
 
 pub type Worker {
@@ -21,9 +21,10 @@ pub type Colony {
   pub readonly ground: Ground,
   pub readonly harvest: Harvest,
   pub readonly workers: List<Worker>,
+  blockage: Blockage,
   soil: Soil,
 }
-  claim @ground.size == @scene.size
+  claim @ground.size == @scene.size and @blockage.is_of(@scene, @step)
   claim @workers.size == @scene.ants and @harvest.loads.size == @scene.ants
   claim @harvest.pieces == @scene.patches.map(patch => patch.pieces)
   // The ground is blocked just where the scene has a stone, or a puddle that's scheduled for now.
@@ -71,12 +72,14 @@ pub fn Colony.new(scene: Scene) -> Colony {
   claim result.harvest.at_patch == result.harvest.pieces
 
   var rng = random.new(scene.seed)
+  blockage = Blockage.at(scene, -1)
   Colony {
     scene,
     step: -1,
-    ground: Ground.new(scene.size, obstacles.mask_at(scene, -1)),
+    ground: Ground.new(scene.size, blockage.mask()),
     harvest: Harvest.new(scene.patches, scene.ants),
     workers: List.filled_by(scene.ants, index => Worker.new(scene, index)),
+    blockage,
     soil: uneven_soil(scene.size, edit rng),
   }
 }
@@ -126,11 +129,25 @@ pub fn Colony.advance(edit self) {
   claim is_moved_by_ants(old @harvest, @harvest)
 
   @step += 1
-  if obstacles.change_at(@scene, @step) { @ground.set_obstacles(obstacles.mask_at(@scene, @step)) }
+  flood_and_dry(edit @ground, edit @blockage, @scene, @step)
   @ground.spread_and_fade()
   walk(edit @workers, @scene, @step, @ground, @soil, @harvest)
   handle_leaves(edit @harvest, @workers, @scene, @ground)
   lay_scent(edit @ground, @workers, @harvest)
+}
+
+fn flood_and_dry(edit ground: Ground, edit blockage: Blockage, scene: Scene, step: Int) {
+  proved require ground.size == scene.size and blockage.is_of(scene, step - 1)
+  proved require every pixel: Pixel { ground.is_open(pixel) == is_free(scene, step - 1, pixel) }
+  claim ground.size == scene.size and blockage.is_of(scene, step)
+  claim every pixel: Pixel { ground.is_open(pixel) == is_free(scene, step, pixel) }
+
+  // Rising water washes away the scent under it, and no other.
+  claim every pixel: Pixel {
+    ground.scent_at(pixel) == if ground.is_open(pixel) { (old ground).scent_at(pixel) } else { 0 }
+  }
+
+  for pixel in blockage.advance(scene, step) { ground.set_blocked(pixel, blockage.blocks(pixel)) }
 }
 
 fn walk(

@@ -7,7 +7,7 @@ const meadow = "size 200 20\nnest 10 10 3\npatch oak 150 10 5 9\nstone 162 10 2\
 fn decide(errand: Errand, x: Int, load: Size? = none, left: Count = 9, seed: Int = 0) -> Errand? {
   var rng = random.new(seed), current = copy errand
   scene = scene_file.parse(meadow)
-  ground = Ground.new(scene.size, obstacles.mask_at(scene, 100))
+  ground = Ground.new(scene.size, obstacles.Blockage.at(scene, 100).mask())
   pieces_left: List<Count> = [left]
   now = Situation { scene, ground, step: 100, at: Pixel { x, y: 10 }, load, pieces_left }
   current.look_around(now)
@@ -23,7 +23,7 @@ fn scouting_to(x: Int, taste: u64 = 0) -> Errand {
 fn first_fetch(line: Str, spot: Int, taste: u64) -> (Int, Size)? {
   var rng = random.new(0), errand = scouting_to(spot, taste)
   scene = scene_file.parse(meadow + line)
-  ground = Ground.new(scene.size, obstacles.mask_at(scene, 100))
+  ground = Ground.new(scene.size, obstacles.Blockage.at(scene, 100).mask())
   pieces_left = scene.patches.map(patch => patch.pieces)
   for x in 10..=spot {
     now = Situation { scene, ground, step: 100, at: Pixel { x, y: 10 }, load: none, pieces_left }

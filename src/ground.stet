@@ -86,21 +86,20 @@ pub fn Ground.has_straight_way(self, from: Pixel, area: Disc) -> Bool {
   @is_open(at)
 }
 
-// Replaces the obstacles. Rising water washes away the scent under it.
-pub fn Ground.set_obstacles(edit self, take blocked: Mask) {
-  proved require fits(blocked, @size)
-  claim @size == old @size and @blocked == old blocked
+// Rising water washes away the scent under it.
+pub fn Ground.set_blocked(edit self, at: Pixel, is_blocked: Bool) {
+  require @size.contains(at)
+  claim @size == old @size
+  claim every pixel: Pixel {
+    @is_open(pixel) == if pixel == at { not is_blocked } else { (old self).is_open(pixel) }
+  }
+
   claim every pixel: Pixel {
     @scent_at(pixel) == if @is_open(pixel) { (old self).scent_at(pixel) } else { 0 }
   }
 
-  @scent = List.filled_by(@size.height, y => List.filled_by(@size.width, x => if blocked[y][x] {
-    Scent(0)
-  } else {
-    @scent[y][x]
-  }))
-
-  @blocked = blocked
+  @blocked[at.y][at.x] = is_blocked
+  if is_blocked { @scent[at.y][at.x] = 0 }
 }
 
 // Scent doesn't take on a pixel that isn't open.

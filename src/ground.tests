@@ -36,9 +36,9 @@ test "a ground of one pixel works" {
 
 test "water washes scent away, and it isn't there when the water dries" {
   var ground = sketched_ground(["55"])
-  ground.set_obstacles([[true, false]])
+  ground.set_blocked(Pixel { x: 0, y: 0 }, true)
   ground.lay(Pixel { x: 0, y: 0 }, footprint)
-  ground.set_obstacles([[false, false]])
+  ground.set_blocked(Pixel { x: 0, y: 0 }, false)
   expect ground.scent == [[0, 5 * footprint]]
 }
 

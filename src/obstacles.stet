@@ -1,7 +1,8 @@
 // Which pixels are under a stone or standing water at each step.
+import parallel
 import shading { noise }
 import vectors { Vec2, vec2 }
-import ./geometry { Disc, Extent, Pixel }
+import ./geometry { Coordinate, Disc, Extent, Length, Pixel }
 import ./scene { Puddle, Scene }
 
 // A mask has a row for each y, with a flag for each x.
@@ -112,25 +113,118 @@ pub fn stands_during(puddle: Puddle, start: Int, end: Int) -> Bool {
   earliest < end and stands(puddle, earliest)
 }
 
-// Whether a puddle appears or dries as this step begins.
-pub fn change_at(scene: Scene, step: Int) -> Bool {
-  claim if not result {
-    every pixel: Pixel {
-      is_blocked(scene, step, pixel) == is_blocked(scene, step - 1, pixel)
+// How many stones and standing puddles lie on each pixel. With that, a puddle that appears or dries
+// costs only its own area, whatever else is in the scene.
+pub type Blockage { pub readonly size: Extent, counts: List<List<i32>> }
+  claim @counts.size == @size.height and every row in @counts { row.size == @size.width }
+
+spec fn Blockage.count_at(self, pixel: Pixel) -> Int {
+  if @size.contains(pixel) { @counts[pixel.y][pixel.x] } else { 0 }
+}
+
+spec fn stones_on(stones: [Disc], pixel: Pixel) -> Int {
+  stones.count(stone => covers(stone, pixel))
+}
+
+spec fn puddles_on(puddles: [Puddle], step: Int, pixel: Pixel) -> Int {
+  puddles.count(puddle => is_scheduled(puddle, step) and covers(puddle.area, pixel))
+}
+
+// Whether these are the scene's counts during this step.
+pub spec fn Blockage.is_of(self, scene: Scene, step: Int) -> Bool {
+  @size == scene.size and every pixel: Pixel {
+    if @size.contains(pixel) {
+      @count_at(pixel) == stones_on(scene.stones, pixel) + puddles_on(scene.puddles, step, pixel)
+    }
+  }
+}
+
+pub fn Blockage.at(scene: Scene, step: Int) -> Blockage {
+  claim result.is_of(scene, step)
+  claim every pixel: Pixel {
+    if scene.size.contains(pixel) { result.blocks(pixel) == is_blocked(scene, step, pixel) }
+  }
+
+  counts = List.filled(scene.size.height, List.filled(scene.size.width, i32(0)))
+  var blockage = Blockage { size: scene.size, counts }
+  for stone in scene.stones { _ = blockage.add(stone, 1) }
+  for puddle in scene.puddles {
+    if stands(puddle, step) { _ = blockage.add(puddle.area, 1) }
+  }
+
+  blockage
+}
+
+pub fn Blockage.blocks(self, pixel: Pixel) -> Bool {
+  @size.contains(pixel) and @counts[pixel.y][pixel.x] > 0
+}
+
+pub fn Blockage.mask(self) -> Mask {
+  claim fits(result, @size)
+  claim every pixel: Pixel {
+    if @size.contains(pixel) { result[pixel.y][pixel.x] == @blocks(pixel) }
+  }
+
+  List.filled_by(@size.height, y => List.filled_by(@size.width, x => @counts[y][x] > 0))
+}
+
+// Goes on to this step from the one before. Returns the pixels that may have flooded or dried.
+pub fn Blockage.advance(edit self, scene: Scene, step: Int) -> List<Pixel> {
+  proved require @is_of(scene, step - 1)
+  claim @is_of(scene, step)
+  claim every pixel: Pixel {
+    if scene.size.contains(pixel) { @blocks(pixel) == is_blocked(scene, step, pixel) }
+  }
+
+  claim lists_changes(result, old self, self)
+
+  var changed = List<Pixel>()
+  for puddle in scene.puddles {
+    change = i32(stands(puddle, step)) - i32(stands(puddle, step - 1))
+    if change != 0 { changed.append(@add(puddle.area, change)) }
+  }
+
+  changed
+}
+
+// Whether the pixels are in the picture, and include each one that only one of the two blocks.
+pub spec fn lists_changes(pixels: [Pixel], before: Blockage, after: Blockage) -> Bool {
+  pixels.all(pixel => after.size.contains(pixel)) and every pixel: Pixel {
+    pixels.has(pixel) or after.blocks(pixel) == before.blocks(pixel)
+  }
+}
+
+// Adds to the counts under a stone or a puddle. Returns the pixels that this blocks or frees.
+fn Blockage.add(edit self, area: Disc, change: i32) -> List<Pixel> {
+  claim @size == old @size and lists_changes(result, old self, self)
+  claim every pixel: Pixel {
+    is_under = @size.contains(pixel) and covers(area, pixel)
+    @count_at(pixel) == (old self).count_at(pixel) + if is_under { change } else { 0 }
+  }
+
+  (left, right) = within_reach(area.x, area, @size.width)
+  (top, bottom) = within_reach(area.y, area, @size.height)
+  shape = Shape.of(area)
+  under = parallel.filled_by(bottom - top, row => {
+    List.filled_by(right - left, column => shape.covers(Pixel { x: left + column, y: top + row }))
+  })
+
+  var changed = List<Pixel>()
+  for y in top..bottom {
+    for x in left..right {
+      if not under[y - top][x - left] { continue }
+      before = @counts[y][x]
+      @counts[y][x] = before + change
+      if (before > 0) != (before + change > 0) { changed.push(Pixel { x, y }) }
     }
   }
 
-  scene.puddles.any(puddle => puddle.appears == step or puddle.dries == step)
+  changed
 }
 
-// Marks the pixels that are blocked during this step.
-pub fn mask_at(scene: Scene, step: Int) -> Mask {
-  claim fits(result, scene.size)
-  claim every y in 0..scene.size.height {
-    every x in 0..scene.size.width { result[y][x] == is_blocked(scene, step, Pixel { x, y }) }
-  }
-
-  List.filled_by(scene.size.height, y => blocked_row(scene, step, y))
+// The start and the end of the part of `0..size` that's within the area's reach of `center`.
+fn within_reach(center: Coordinate, area: Disc, size: Length) -> (Int, Int) {
+  ((center - reach(area)).clamp(0, size), (center + reach(area) + 1).clamp(0, size))
 }
 
 // Marks the pixels that are blocked at every one of the steps `start..end`.
@@ -138,11 +232,13 @@ pub fn mask_throughout(scene: Scene, start: Int, end: Int) -> Mask {
   require start < end
   claim marks_throughout(result, scene, start, end)
 
-  var mask = mask_at(scene, start)
+  var blockage = Blockage.at(scene, start), mask = blockage.mask()
   for step in start + 1..end {
     invariant marks_throughout(mask, scene, start, step)
 
-    if change_at(scene, step) { mask = overlap(mask, mask_at(scene, step), scene.size) }
+    for pixel in blockage.advance(scene, step) {
+      if not blockage.blocks(pixel) { mask[pixel.y][pixel.x] = false }
+    }
   }
 
   mask
@@ -153,32 +249,5 @@ pub spec fn marks_throughout(mask: Mask, scene: Scene, start: Int, end: Int) -> 
     if scene.size.contains(pixel) {
       mask[pixel.y][pixel.x] == every step in start..end { is_blocked(scene, step, pixel) }
     }
-  }
-}
-
-fn overlap(a: Mask, b: Mask, size: Extent) -> Mask {
-  List.filled_by(size.height, y => List.filled_by(size.width, x => a[y][x] and b[y][x]))
-}
-
-fn blocked_row(scene: Scene, step: Int, y: Int) -> List<Bool> {
-  claim result.size == scene.size.width
-  claim every x in 0..result.size { result[x] == is_blocked(scene, step, Pixel { x, y }) }
-
-  var row = List.filled(scene.size.width, false)
-  for stone in scene.stones { mark(edit row, y, stone) }
-  for puddle in scene.puddles {
-    if stands(puddle, step) { mark(edit row, y, puddle.area) }
-  }
-
-  row
-}
-
-fn mark(edit row: [Bool], y: Int, area: Disc) {
-  claim every x in 0..row.size { row[x] == ((old row)[x] or covers(area, Pixel { x, y })) }
-
-  if not area.is_near(Pixel { x: area.x, y }, reach(area)) { return }
-  shape = Shape.of(area)
-  for x in max(area.x - reach(area), 0)..min(area.x + reach(area) + 1, row.size) {
-    if shape.covers(Pixel { x, y }) { row[x] = true }
   }
 }

@@ -1,15 +1,20 @@
 import math
-import ./geometry { Coordinate }
 import ./scene_file
 
 const setting = "size 60 40\nnest 2 2 1\nperiod all 100\n"
+
+fn mask_at(scene: Scene, step: Int) -> Mask { Blockage.at(scene, step).mask() }
+
+fn Blockage.is_changed_by(take self, scene: Scene, step: Int) -> Bool {
+  not @advance(scene, step).is_empty()
+}
 
 test "a puddle stands from the step that it appears until the step that it dries" {
   scene = scene_file.parse(setting + "puddle 20 20 5 from 3 to 6\npuddle 45 20 5 from 5")
   steps = List.filled_by(8, step => step)
   expect steps.filter(step => mask_at(scene, step)[20][20]) == [3, 4, 5]
   expect steps.filter(step => mask_at(scene, step)[20][45]) == [5, 6, 7]
-  expect steps.filter(step => change_at(scene, step)) == [3, 5, 6]
+  expect steps.filter(step => Blockage.at(scene, step - 1).is_changed_by(scene, step)) == [3, 5, 6]
 }
 
 test "a stone stays when the puddle around it dries" {

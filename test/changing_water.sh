@@ -15,13 +15,17 @@ try_water() {
   printf '%s\n' 'size 600 400' 'ants 0' 'nest 10 10 4' 'period day 2000' 'despeckle 12' > changing
   cat >> changing
   sed 's/from .*/from 0/' changing > still
-  changing_work=$(work changing)
-  still_work=$(work still)
-  diff changing.report still.report
-  if [ "$changing_work" -gt $((2 * still_work)) ]; then
-    echo "$1 took $changing_work ms, against $still_work ms if the water stands still"
-    touch failed
-  fi
+
+  # A busy machine can slow any one run, so there are three tries.
+  for _ in 1 2 3; do
+    changing_work=$(work changing)
+    still_work=$(work still)
+    diff changing.report still.report
+    if [ "$changing_work" -le $((2 * still_work)) ]; then return; fi
+  done
+
+  echo "$1 took $changing_work ms, against $still_work ms if the water stands still"
+  touch failed
 }
 
 # Takes the top of a band of 100 rows. A drop appears and another dries at every step.
