@@ -147,7 +147,20 @@ fn flood_and_dry(edit ground: Ground, edit blockage: Blockage, scene: Scene, ste
     ground.scent_at(pixel) == if ground.is_open(pixel) { (old ground).scent_at(pixel) } else { 0 }
   }
 
-  for pixel in blockage.advance(scene, step) { ground.set_blocked(pixel, blockage.blocks(pixel)) }
+  changed = blockage.advance(scene, step)
+  for index, at in changed {
+    invariant ground.size == scene.size and every pixel: Pixel {
+      is_done = changed[..index].has(pixel)
+      ground.is_open(pixel)
+        == if is_done { not blockage.blocks(pixel) } else { (old ground).is_open(pixel) }
+    }
+
+    invariant every pixel: Pixel {
+      ground.scent_at(pixel) == if ground.is_open(pixel) { (old ground).scent_at(pixel) } else { 0 }
+    }
+
+    ground.set_blocked(at, blockage.blocks(at))
+  }
 }
 
 fn walk(

@@ -45,8 +45,7 @@ pub fn Shape.radius(self, heading: Vec2<F64>) -> F64 {
 
 // Blends the four heights around a place, as `noise` does.
 fn Shape.height(self, at: Vec2<F64>) -> F64 {
-  x = at.x.floor().to_int(0, 3) else panic("the circle is among the heights")
-  y = at.y.floor().to_int(0, 3) else panic("the circle is among the heights")
+  (x, y) = (at.x.floor().to_int_clamped(0, 3), at.y.floor().to_int_clamped(0, 3))
   left = vec2(@heights[y][x], @heights[y + 1][x]).to_f64()
   right = vec2(@heights[y][x + 1], @heights[y + 1][x + 1]).to_f64()
   column = left.mix(right, eased(at.x - F64(x)))
@@ -123,15 +122,27 @@ spec fn Blockage.count_at(self, pixel: Pixel) -> Int {
 }
 
 spec fn stones_on(stones: [Disc], pixel: Pixel) -> Int {
+  claim result >= 0 and (result > 0) == stones.any(stone => covers(stone, pixel))
+
   stones.count(stone => covers(stone, pixel))
 }
 
 spec fn puddles_on(puddles: [Puddle], step: Int, pixel: Pixel) -> Int {
+  claim result >= 0
+  claim (result > 0)
+    == puddles.any(puddle => is_scheduled(puddle, step) and covers(puddle.area, pixel))
+
   puddles.count(puddle => is_scheduled(puddle, step) and covers(puddle.area, pixel))
 }
 
 // Whether these are the scene's counts during this step.
 pub spec fn Blockage.is_of(self, scene: Scene, step: Int) -> Bool {
+  claim if result {
+    every pixel: Pixel {
+      @blocks(pixel) == (scene.size.contains(pixel) and is_blocked(scene, step, pixel))
+    }
+  }
+
   @size == scene.size and every pixel: Pixel {
     if @size.contains(pixel) {
       @count_at(pixel) == stones_on(scene.stones, pixel) + puddles_on(scene.puddles, step, pixel)
@@ -141,14 +152,27 @@ pub spec fn Blockage.is_of(self, scene: Scene, step: Int) -> Bool {
 
 pub fn Blockage.at(scene: Scene, step: Int) -> Blockage {
   claim result.is_of(scene, step)
-  claim every pixel: Pixel {
-    if scene.size.contains(pixel) { result.blocks(pixel) == is_blocked(scene, step, pixel) }
-  }
 
   counts = List.filled(scene.size.height, List.filled(scene.size.width, i32(0)))
   var blockage = Blockage { size: scene.size, counts }
-  for stone in scene.stones { _ = blockage.add(stone, 1) }
-  for puddle in scene.puddles {
+  for index, stone in scene.stones {
+    invariant blockage.size == scene.size and every pixel: Pixel {
+      if scene.size.contains(pixel) {
+        blockage.count_at(pixel) == stones_on(scene.stones[..index], pixel)
+      }
+    }
+
+    _ = blockage.add(stone, 1)
+  }
+
+  for index, puddle in scene.puddles {
+    invariant blockage.size == scene.size and every pixel: Pixel {
+      if scene.size.contains(pixel) {
+        blockage.count_at(pixel)
+          == stones_on(scene.stones, pixel) + puddles_on(scene.puddles[..index], step, pixel)
+      }
+    }
+
     if stands(puddle, step) { _ = blockage.add(puddle.area, 1) }
   }
 
@@ -172,14 +196,19 @@ pub fn Blockage.mask(self) -> Mask {
 pub fn Blockage.advance(edit self, scene: Scene, step: Int) -> List<Pixel> {
   proved require @is_of(scene, step - 1)
   claim @is_of(scene, step)
-  claim every pixel: Pixel {
-    if scene.size.contains(pixel) { @blocks(pixel) == is_blocked(scene, step, pixel) }
-  }
-
   claim lists_changes(result, old self, self)
 
   var changed = List<Pixel>()
-  for puddle in scene.puddles {
+  for index, puddle in scene.puddles {
+    invariant @size == scene.size and lists_changes(changed, old self, self)
+    invariant every pixel: Pixel {
+      if @size.contains(pixel) {
+        done = scene.puddles[..index]
+        @count_at(pixel) - (old self).count_at(pixel)
+          == puddles_on(done, step, pixel) - puddles_on(done, step - 1, pixel)
+      }
+    }
+
     change = i32(stands(puddle, step)) - i32(stands(puddle, step - 1))
     if change != 0 { changed.append(@add(puddle.area, change)) }
   }
@@ -211,7 +240,13 @@ fn Blockage.add(edit self, area: Disc, change: i32) -> List<Pixel> {
 
   var changed = List<Pixel>()
   for y in top..bottom {
+    invariant @size == old @size and lists_changes(changed, old self, self)
+    invariant has_added(old self, self, area, change, until: Pixel { x: left, y })
+
     for x in left..right {
+      invariant @size == old @size and lists_changes(changed, old self, self)
+      invariant has_added(old self, self, area, change, until: Pixel { x, y })
+
       if not under[y - top][x - left] { continue }
       before = @counts[y][x]
       @counts[y][x] = before + change
@@ -220,6 +255,21 @@ fn Blockage.add(edit self, area: Disc, change: i32) -> List<Pixel> {
   }
 
   changed
+}
+
+// Whether just the pixels under the area that come before `until`, in reading order, have changed.
+spec fn has_added(
+  before: Blockage,
+  after: Blockage,
+  area: Disc,
+  change: i32,
+  until: Pixel,
+) -> Bool {
+  every pixel: Pixel {
+    is_done = pixel.y < until.y or (pixel.y == until.y and pixel.x < until.x)
+    is_under = after.size.contains(pixel) and covers(area, pixel)
+    after.count_at(pixel) == before.count_at(pixel) + if is_done and is_under { change } else { 0 }
+  }
 }
 
 // The start and the end of the part of `0..size` that's within the area's reach of `center`.
@@ -234,11 +284,10 @@ pub fn mask_throughout(scene: Scene, start: Int, end: Int) -> Mask {
 
   var blockage = Blockage.at(scene, start), mask = blockage.mask()
   for step in start + 1..end {
-    invariant marks_throughout(mask, scene, start, step)
+    invariant blockage.is_of(scene, step - 1) and marks_throughout(mask, scene, start, step)
 
-    for pixel in blockage.advance(scene, step) {
-      if not blockage.blocks(pixel) { mask[pixel.y][pixel.x] = false }
-    }
+    changed = blockage.advance(scene, step)
+    unmark_freed(edit mask, changed, blockage)
   }
 
   mask
@@ -249,5 +298,20 @@ pub spec fn marks_throughout(mask: Mask, scene: Scene, start: Int, end: Int) -> 
     if scene.size.contains(pixel) {
       mask[pixel.y][pixel.x] == every step in start..end { is_blocked(scene, step, pixel) }
     }
+  }
+}
+
+fn unmark_freed(edit mask: Mask, changed: [Pixel], blockage: Blockage) {
+  proved require fits(mask, blockage.size)
+  claim fits(mask, blockage.size)
+  claim every pixel: Pixel {
+    if blockage.size.contains(pixel) {
+      is_freed = changed.has(pixel) and not blockage.blocks(pixel)
+      mask[pixel.y][pixel.x] == ((old mask)[pixel.y][pixel.x] and not is_freed)
+    }
+  }
+
+  for pixel in changed {
+    if not blockage.blocks(pixel) { mask[pixel.y][pixel.x] = false }
   }
 }
