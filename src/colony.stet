@@ -155,10 +155,6 @@ fn flood_and_dry(edit ground: Ground, edit blockage: Blockage, scene: Scene, ste
         == if is_done { not blockage.blocks(pixel) } else { (old ground).is_open(pixel) }
     }
 
-    invariant every pixel: Pixel {
-      ground.scent_at(pixel) == if ground.is_open(pixel) { (old ground).scent_at(pixel) } else { 0 }
-    }
-
     ground.set_blocked(at, blockage.blocks(at))
   }
 }

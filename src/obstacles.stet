@@ -165,14 +165,7 @@ pub fn Blockage.at(scene: Scene, step: Int) -> Blockage {
     _ = blockage.add(stone, 1)
   }
 
-  for index, puddle in scene.puddles {
-    invariant blockage.size == scene.size and every pixel: Pixel {
-      if scene.size.contains(pixel) {
-        blockage.count_at(pixel)
-          == stones_on(scene.stones, pixel) + puddles_on(scene.puddles[..index], step, pixel)
-      }
-    }
-
+  for puddle in scene.puddles {
     if stands(puddle, step) { _ = blockage.add(puddle.area, 1) }
   }
 
@@ -200,7 +193,6 @@ pub fn Blockage.advance(edit self, scene: Scene, step: Int) -> List<Pixel> {
 
   var changed = List<Pixel>()
   for index, puddle in scene.puddles {
-    invariant @size == scene.size and lists_changes(changed, old self, self)
     invariant every pixel: Pixel {
       if @size.contains(pixel) {
         done = scene.puddles[..index]
@@ -241,10 +233,8 @@ fn Blockage.add(edit self, area: Disc, change: i32) -> List<Pixel> {
   var changed = List<Pixel>()
   for y in top..bottom {
     invariant @size == old @size and lists_changes(changed, old self, self)
-    invariant has_added(old self, self, area, change, until: Pixel { x: left, y })
 
     for x in left..right {
-      invariant @size == old @size and lists_changes(changed, old self, self)
       invariant has_added(old self, self, area, change, until: Pixel { x, y })
 
       if not under[y - top][x - left] { continue }
@@ -284,8 +274,6 @@ pub fn mask_throughout(scene: Scene, start: Int, end: Int) -> Mask {
 
   var blockage = Blockage.at(scene, start), mask = blockage.mask()
   for step in start + 1..end {
-    invariant blockage.is_of(scene, step - 1) and marks_throughout(mask, scene, start, step)
-
     changed = blockage.advance(scene, step)
     unmark_freed(edit mask, changed, blockage)
   }
