@@ -389,3 +389,72 @@ test "of two patches that are as easy to reach, each gets at least a third of th
   (oak, ash) = (colony.harvest.in_nest[0], colony.harvest.in_nest[1])
   expect 0 < oak <= 3 * ash and ash <= 3 * oak
 }
+
+// One of the eight ways to lay a scene of 150 by 100 on the grid.
+data Layout { is_upright: Bool, flips_x: Bool, flips_y: Bool }
+
+fn Layout.pair(self, x: Int, y: Int) -> Text {
+  if @is_upright { "{y} {x}" } else { "{x} {y}" }
+}
+
+fn Layout.place(self, x: Int, y: Int) -> Text {
+  @pair(if @flips_x { 149 - x } else { x }, if @flips_y { 99 - y } else { y })
+}
+
+// The lines for a wall or a stream at this x, from `top` down to `bottom`.
+fn Layout.wall(self, x: Int, top: Int, bottom: Int, is_water: Bool) -> Text {
+  places = List.filled_by((bottom - top) / 5 + 1, index => @place(x, top + 5 * index))
+  places
+    .map(place => if is_water { "puddle {place} 4 from 0" } else { "stone {place} 4" })
+    .join("\n")
+}
+
+test "the ants keep bringing leaves through an S-bend, whichever way it runs" (
+  layout: Layout,
+  first: Place,
+  second: Place,
+  is_water: Bool,
+  seed: u16,
+) {
+  var colony = colony_in("""
+    size {layout.pair(150, 100)}
+    ants 300
+    seed {seed}
+    nest {layout.place(20, 50)} 3
+    patch oak {layout.place(135, 50)} 5 2000
+    {layout.wall(42 + first, 0, 80, is_water)}
+    {layout.wall(82 + second, 19, 99, is_water)}
+    """)
+  colony.run_until_home(pieces: 50, last_step: 3000)
+  expect colony.harvest.in_nest[0] >= 50
+}
+
+// No spot is over 180 pixels away, across and down. So a scout turns back within 1080 steps.
+test "every scout turns back from a wall with no gap, and sets out again" (
+  layout: Layout,
+  x: Place,
+  is_water: Bool,
+  seed: u16,
+) {
+  var colony = colony_in("""
+    size {layout.pair(150, 100)}
+    ants 20
+    seed {seed}
+    nest {layout.place(20, 50)} 3
+    {layout.wall(42 + x, 0, 100, is_water)}
+    """)
+  var last_home = List.filled(20, 0), steps_scouting = List.filled(20, 0)
+  for step in 0..2500 {
+    colony.advance()
+    for ant, worker in colony.workers {
+      if colony.scene.nest.covers(worker.at) { last_home[ant] = step }
+      steps_scouting[ant] = if worker.errand is :scouting(_, _, _) {
+        steps_scouting[ant] + 1
+      } else {
+        0
+      }
+
+      expect steps_scouting[ant] <= 1080 and step - last_home[ant] < 2000
+    }
+  }
+}
