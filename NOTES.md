@@ -51,8 +51,6 @@
 - An ant only cuts from the patch that it's making for, and walks over any others.
 - Reordering the patch lines may grow different trails, as another seed does, but favors no patch.
 - A patch between the nest and a nearby border may get only a faint trail.
-- A scout turns back when a detour takes too long, so few find a patch that's at the end of a maze,
-  or nearly walled in.
 - An ant in a dead end follows the obstacle's edge, and leaves it after two laps that brought it no
   closer. So a trail may ring a stone for a while, or a puddle for as long as it covers the nest.
 - Rising water washes away the scent under it. Scent that spreads onto an obstacle is lost.

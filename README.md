@@ -16,9 +16,9 @@ blend their colors. `--zoom 4` paints the same trails four times as wide and hig
 it prints a report, with lines like these:
 
     Period 2, flood (steps 2400 to 4799, #2ec4f0)
-      hibiscus: linked by a chain of 796 pixels. Pieces: 18040 at the patch, 391 carried, 1569 in the nest.
-      mango: linked by a chain of 539 pixels. Pieces: 0 at the patch, 0 carried, 1500 in the nest.
-      Waiting for the water to dry: 899 ants.
+      hibiscus: linked by a chain of 820 pixels. Pieces: 17854 at the patch, 469 carried, 1677 in the nest.
+      mango: not linked. Pieces: 0 at the patch, 0 carried, 1500 in the nest.
+      Waiting for the water to dry: 845 ants.
 
 A run replaces pictures of the same names, and never removes an earlier run's others. So after a
 scene loses a period, the old last picture stays in the folder.
@@ -54,7 +54,7 @@ leaves, or was flooded for part of the period. These are the file's groups, from
 Guides are thin lines to draw over, and are hidden until you turn their groups on. A patch's circle
 and chains are titled with its name. Each period's report also ends with a count for each tone:
 
-      Inked pixels: 94217 at 1, 49083 at 3, 22475 at 9, 8572 at 27.
+      Inked pixels: 93491 at 1, 50233 at 3, 22768 at 9, 8330 at 27.
 
 A scene line such as `despeckle 12` cleans the crumbs out of each tone of each period, in this order:
 
@@ -86,6 +86,12 @@ least one period. Places are in pixels from the top left, and a name is one word
 | `strong FOOTPRINTS` | How much scent a pixel needs to be part of a link, from 1 to 500. 5 if it's left out |
 | `tones FOOTPRINTS...` | The tones for `--svg`: one to eight whole numbers from 1 to 500, each higher than the one before. `1 3 9 27` if it's left out |
 | `despeckle PIXELS` | The largest speck or pinhole that's cleaned out of the ink for `--svg`, from 0 to 1000. 0 if it's left out, which cleans nothing |
+
+A scout allows two steps for each pixel across and down to the spot that it sets out for, and an ant
+that's making for leaves allows four, plus 200. Once a stone or water has held it up, it allows three
+times as long, and then turns back. That's enough for an S-bend of two walls, but few ants find a
+patch that's at the end of a longer maze, or behind a wall that's much longer than the straight way.
+A wall with no gap also keeps scouts for that long, so the patches on the nest's side get fewer.
 
 A footprint is the scent that an ant lays in one step, and an ant with a leaf lays two. A run takes
 about 75 bytes of memory for each pixel of the grid, and 6 for each pixel of a zoomed picture. On

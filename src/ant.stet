@@ -66,6 +66,7 @@ pub type Ant {
   side: F32,         // 1 if it turns clockwise when it bumps into an obstacle, or else -1
   closest: F32 = 0,  // its distance from the goal when it last made progress
   way: Way = :free(0),
+  pub readonly has_met_dead_end: Bool = false,  // on the way to this goal
 }
 
 type Way = free(steps_since_progress: Int) | along_edge(steps_since_bump: Int, turned: F32)
@@ -83,6 +84,7 @@ pub fn Ant.new(take rng: Rng) -> Ant {
 // Turns to face a new goal.
 pub fn Ant.head_for(edit self, at: Pixel, goal: Pixel) {
   @goal = goal.point()
+  @has_met_dead_end = false
   @heading = (@goal - at.point()).normalize() else @heading
   @start_afresh(at)
 }
@@ -143,6 +145,7 @@ pub fn Ant.bumped(edit self, at: Pixel, is_border: Bool) {
     :free(steps) => if steps > stall_steps and not is_border {
       @closest = @distance_to_goal(at)
       @way = :along_edge(0, 0)
+      @has_met_dead_end = true
     }
     // There's no way around on this side, so it will try the other.
     :along_edge(_, _) if is_border => {

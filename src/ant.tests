@@ -45,3 +45,17 @@ test "an ant finds its way across bare, uneven soil, a pixel at a time" (seed: u
 
   expect at == goal
 }
+
+test "only an obstacle is a dead end, and it's forgotten at the next goal" (is_border: Bool) {
+  ground = sketched_ground(List.filled(7, "......"))
+  var ant = Ant.new(random.new(0))
+  ant.head_for(start, Pixel { x: 100, y: 3 })
+  for _ in 0..20 {
+    _ = ant.choose_step(start, ground, List.filled(7, List.filled(6, F32(1))))
+    ant.bumped(start, is_border)
+  }
+
+  expect ant.has_met_dead_end == not is_border
+  ant.head_for(start, Pixel { x: 0, y: 0 })
+  expect not ant.has_met_dead_end
+}

@@ -172,8 +172,16 @@ fn walk(
   }
 
   workers.parallel_each((index, edit worker) => {
-    (at, load) = (worker.at, harvest.loads[index])
-    worker.think(Situation { scene, ground, step, at, load, pieces_left: harvest.at_patch })
+    worker.think(Situation {
+      scene,
+      ground,
+      step,
+      at: worker.at,
+      load: harvest.loads[index],
+      pieces_left: harvest.at_patch,
+      has_met_dead_end: worker.ant.has_met_dead_end,
+    })
+
     if worker.is_active(ground) { worker.take_step(ground, soil) }
   })
 }

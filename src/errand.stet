@@ -19,12 +19,19 @@ const sight = 25
 // A patch is beside the nest if the gap between their circles is no more than this.
 const doorstep = 50
 
-// Each `gives_up` is the step at which the ant turns back, wherever it is.
+// An ant that has met a dead end allows this many times as long to get where it's going. The way
+// along a wall is slow, and it may try the wrong end first. More would keep scouts from open ground
+// for longer if the wall has no gap.
+const detour_patience = 3
+
 pub type Errand =
   | resting(until: Int)
-  | scouting(spot: Pixel, gives_up: Int, choice: Choice)
-  | fetching(patch: Size, gives_up: Int)
+  | scouting(spot: Pixel, deadline: Deadline, choice: Choice)
+  | fetching(patch: Size, deadline: Deadline)
   | returning(found: Size?)
+
+// When an ant turns back, wherever it is. It set out at `start`, and allows `steps` on open ground.
+pub type Deadline { start: Int, steps: Int }
 
 // The patch that a scout likes best of those that it has seen on this trip. `taste` is a seed.
 pub type Choice { taste: u64, favorite: Size? = none }
@@ -35,8 +42,13 @@ pub data Situation {
   ground: read Ground,
   step: Int,
   at: Pixel,
-  load: Size?,           // the patch whose piece it carries
-  pieces_left: [Count],  // at each patch
+  load: Size?,             // the patch whose piece it carries
+  pieces_left: [Count],    // at each patch
+  has_met_dead_end: Bool,  // on this errand
+}
+
+fn Deadline.has_passed(self, now: Situation) -> Bool {
+  now.step - @start >= if now.has_met_dead_end { detour_patience * @steps } else { @steps }
 }
 
 pub fn Errand.first(edit rng: Rng) -> Errand { :resting(rng.below(longest_wait)) }
@@ -62,18 +74,18 @@ pub fn Errand.next(self, now: Situation, edit rng: Rng) -> Errand? {
 
   match self {
     :resting(until) => if now.step >= until { scout(now, edit rng) } else { none }
-    :scouting(spot, gives_up, choice) => {
+    :scouting(spot, deadline, choice) => {
       is_there = (spot.point() - now.at.point()).length() <= close_enough
-      is_over = is_there or now.step >= gives_up
+      is_over = is_there or deadline.has_passed(now)
       if choice.favorite is some(patch) and (is_over or may_turn_aside(now, spot, patch)) {
         return fetch(now, patch)
       }
 
       if is_over { :returning(none) } else { none }
     }
-    :fetching(patch, gives_up) => {
+    :fetching(patch, deadline) => {
       is_bare = now.pieces_left[patch] == 0 and now.scene.patches[patch].area.covers(now.at)
-      if is_bare or now.step >= gives_up { :returning(none) } else { none }
+      if is_bare or deadline.has_passed(now) { :returning(none) } else { none }
     }
     :returning(found) => {
       if not now.scene.nest.covers(now.at) { return none }
@@ -85,13 +97,14 @@ pub fn Errand.next(self, now: Situation, edit rng: Rng) -> Errand? {
 
 fn scout(now: Situation, edit rng: Rng) -> Errand {
   spot = Pixel { x: rng.below(now.scene.size.width), y: rng.below(now.scene.size.height) }
-  :scouting(spot, now.step + 2 * rough_distance(now.at, spot), Choice { taste: rng.next() })
+  deadline = Deadline { start: now.step, steps: 2 * rough_distance(now.at, spot) }
+  :scouting(spot, deadline, Choice { taste: rng.next() })
 }
 
 // An ant that knows of leaves allows for a long way around.
 fn fetch(now: Situation, patch: Size) -> Errand {
   distance = rough_distance(now.at, now.scene.patches[patch].area.center())
-  :fetching(patch, now.step + 4 * distance + 200)
+  :fetching(patch, Deadline { start: now.step, steps: 4 * distance + 200 })
 }
 
 // Whether a scout goes for this patch without walking on to its spot. It never does for one beside

@@ -4,18 +4,28 @@ import ./scene_file
 const meadow = "size 200 20\nnest 10 10 3\npatch oak 150 10 5 9\nstone 162 10 2\nperiod all 1\n"
 
 // What an ant at this x decides in step 100.
-fn decide(errand: Errand, x: Int, load: Size? = none, left: Count = 9, seed: Int = 0) -> Errand? {
+fn decide(
+  errand: Errand,
+  x: Int,
+  load: Size? = none,
+  left: Count = 9,
+  seed: Int = 0,
+  has_met_dead_end: Bool = false,
+) -> Errand? {
   var rng = random.new(seed), current = copy errand
   scene = scene_file.parse(meadow)
   ground = Ground.new(scene.size, obstacles.Blockage.at(scene, 100).mask())
   pieces_left: List<Count> = [left]
-  now = Situation { scene, ground, step: 100, at: Pixel { x, y: 10 }, load, pieces_left }
+  at = Pixel { x, y: 10 }
+  now = Situation { scene, ground, step: 100, at, load, pieces_left, has_met_dead_end }
   current.look_around(now)
   current.next(now, edit rng)
 }
 
+fn by_step(steps: Int) -> Deadline { Deadline { start: 0, steps } }
+
 fn scouting_to(x: Int, taste: u64 = 0) -> Errand {
-  :scouting(Pixel { x, y: 10 }, 500, Choice { taste })
+  :scouting(Pixel { x, y: 10 }, by_step(500), Choice { taste })
 }
 
 // Walks a scout from the nest toward its spot, in the meadow with one more line. Returns the x at
@@ -26,7 +36,16 @@ fn first_fetch(line: Str, spot: Int, taste: u64) -> (Int, Size)? {
   ground = Ground.new(scene.size, obstacles.Blockage.at(scene, 100).mask())
   pieces_left = scene.patches.map(patch => patch.pieces)
   for x in 10..=spot {
-    now = Situation { scene, ground, step: 100, at: Pixel { x, y: 10 }, load: none, pieces_left }
+    now = Situation {
+      scene,
+      ground,
+      step: 100,
+      at: Pixel { x, y: 10 },
+      load: none,
+      pieces_left,
+      has_met_dead_end: false,
+    }
+
     errand.look_around(now)
     if errand.next(now, edit rng) is some(:fetching(patch, _)) { return (x, patch) }
   }
@@ -53,14 +72,24 @@ test "a scout doesn't see leaves past a stone" {
 }
 
 test "an ant turns home with a piece, from a bare patch, at its spot, or when it gives up" {
-  expect decide(:fetching(0, 500), 150, load: 0) == Errand.returning(0)
-  expect decide(:fetching(0, 500), 150, left: 0) == Errand.returning(none)
+  expect decide(:fetching(0, by_step(500)), 150, load: 0) == Errand.returning(0)
+  expect decide(:fetching(0, by_step(500)), 150, left: 0) == Errand.returning(none)
   expect decide(scouting_to(60), 58) == Errand.returning(none)
-  expect decide(:fetching(0, 100), 60) == Errand.returning(none)
+  expect decide(:fetching(0, by_step(100)), 60) == Errand.returning(none)
+}
+
+test "an ant that has met a dead end goes on three times as long, and no longer" {
+  (steps, has_met_dead_end, turns_back) =
+    each((91, false, false), (90, false, true), (31, true, false), (30, true, true))
+  deadline = Deadline { start: 10, steps }
+  spot = Pixel { x: 190, y: 10 }
+  errand = each(Errand.fetching(0, deadline), Errand.scouting(spot, deadline, Choice { taste: 0 }))
+  expect decide(errand, 60, has_met_dead_end: has_met_dead_end)
+    == if turns_back { Errand.returning(none) } else { none }
 }
 
 test "an ant doesn't know from afar that its patch is bare" {
-  expect decide(:fetching(0, 500), 60, left: 0) is none
+  expect decide(:fetching(0, by_step(500)), 60, left: 0) is none
 }
 
 test "back at the nest, most ants return to the patch that they found, and some scout" {

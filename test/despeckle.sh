@@ -5,7 +5,7 @@ set -eu
 # In the sample's first period, cleaning changes just the counts and trails.svg.
 awk '!/^period/ || !periods++' "$(dirname "$0")/../scenes/puddle.txt" > scene
 "$PROGRAM" scene plain > expected
-echo '  Inked pixels: 93658 at 1, 48712 at 3, 22178 at 9, 8358 at 27.' >> expected
+echo '  Inked pixels: 92985 at 1, 49913 at 3, 22427 at 9, 8092 at 27.' >> expected
 echo 'despeckle 12' >> scene
 "$PROGRAM" scene cleaned --svg > out
 diff expected out

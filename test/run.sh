@@ -39,7 +39,7 @@ expect_text mango 'Pieces: 0 at the patch, 0 carried, 1500 in the nest.'
 # With --svg, it gains a line for each period and one file, and nothing else changes.
 mv out first.txt
 expect_exit 0 "$PROGRAM" "$sample" inked --svg
-[ "$(sed -n 7p out)" = '  Inked pixels: 94217 at 1, 49083 at 3, 22475 at 9, 8572 at 27.' ]
+[ "$(sed -n 7p out)" = '  Inked pixels: 93491 at 1, 50233 at 3, 22768 at 9, 8330 at 27.' ]
 sed '7d; 15d; 22d' out | diff first.txt -
 [ "$(wc -c < inked/trails.svg)" -lt 5000000 ]
 diff -r -x trails.svg first inked
