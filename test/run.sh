@@ -75,6 +75,37 @@ SCENE
 done
 expect_exit 0 "$PROGRAM" extreme pictures --zoom 100
 
+# On open ground, the report, the pictures and the layers keep the very bytes that they've had.
+printf '%s\n' 'size 200 120' 'ants 1000' 'nest 40 60 5' 'patch oak 170 20 8 900' \
+  'patch ash 150 119 6 20000' 'period dawn 900' 'period noon 900' 'despeckle 4' > scene
+expect_exit 0 "$PROGRAM" scene open --svg
+[ "$(cat out open/period-?.ppm open/all.ppm open/trails.svg | cksum)" = '3345037482 382596' ]
+
+# A huge shore or stone, and many puddles, in scenes with no ants.
+no_ink='  Inked pixels: 0 at 1, 0 at 3, 0 at 9, 0 at 27.'
+expect_quiet_day() {
+  last_step=$1
+  shift
+  expect_exit 0 "$PROGRAM" scene pictures --svg "$@"
+  printf '%s\n' "Period 1, day (steps 0 to $last_step, #ffa62b)" "$no_ink" | diff - out
+}
+
+printf '%s\n' 'ants 0' 'nest 5 5 3' 'puddle 20000 50000 46751 from 0' 'period day 1' > scene
+expect_quiet_day 0
+printf '%s\n' 'ants 0' 'nest 5 5 3' 'stone 20000 50000 46751' 'period day 1' > scene
+expect_quiet_day 0 --zoom 2
+
+printf '%s\n' 'size 600 400' 'ants 0' 'nest 10 10 4' 'period day 300' 'despeckle 12' > scene
+for r in $(seq 200); do echo "puddle 340 200 $r from $r"; done >> scene
+expect_quiet_day 299
+
+printf '%s\n' 'ants 0' 'nest 170 330 16' 'period day 700' > scene
+seq -f 'stone %g 600 150' 0 20 900 >> scene
+for i in $(seq 0 599); do
+  echo "puddle $((37 * i % 900)) $((53 * i % 200)) 3 from $i to $((i + 25))"
+done >> scene
+expect_quiet_day 699
+
 # A job that's too large prints nothing, and makes no folder.
 expect_refused() {
   for option in '' --svg; do
