@@ -87,17 +87,21 @@ least one period. Places are in pixels from the top left, and a name is one word
 | `tones FOOTPRINTS...` | The tones for `--svg`: one to eight whole numbers from 1 to 500, each higher than the one before. `1 3 9 27` if it's left out |
 | `despeckle PIXELS` | The largest speck or pinhole that's cleaned out of the ink for `--svg`, from 0 to 1000. 0 if it's left out, which cleans nothing |
 
+Puddles that overlap are painted as one water, so a row of them makes a stream. Water is fainter
+where it stood for only part of an exposure, however many lines it took.
+
 A scout allows two steps for each pixel across and down to the spot that it sets out for, and an ant
-that's making for leaves allows four, plus 200. Once a stone or water has held it up, it allows three
-times as long, and then turns back. That's enough for an S-bend of two walls, but few ants find a
-patch that's at the end of a longer maze, or behind a wall that's much longer than the straight way.
-A wall with no gap also keeps scouts for that long, so the patches on the nest's side get fewer.
+that's making for leaves allows four, plus 200. Then it turns back. An ant that has had to follow the
+edge of a stone or water on its way allows three times as long, and no more. That's enough for an
+S-bend, but few find a patch whose way around takes longer, as in a long maze. A wall with no gap
+also holds scouts for that long, so the patches on the nest's side of it get fewer ants.
 
 A footprint is the scent that an ant lays in one step, and an ant with a leaf lays two. A run takes
-about 75 bytes of memory for each pixel of the grid, and 6 for each pixel of a zoomed picture. On
-four cores, 60,000 ants take about a minute for 6,000 steps on a grid of 3000 by 2000.
+about 80 bytes of memory for each pixel of the grid, or 105 if water floods all of it at once, and 6
+for each pixel of a zoomed picture. On four cores, 60,000 ants take about a minute for 6,000 steps on
+a grid of 3000 by 2000. A puddle that appears or dries takes time only for its own area.
 `PROGRAM=out/trails slow/largest.sh` runs three short jobs at the limits, in about two minutes and
-2.3 GB.
+2.5 GB, and `slow/changing_water.sh` times a rising pond and rain in the same way.
 
 ## What's proved, and what's tested
 
@@ -107,10 +111,11 @@ as you wrote it is only tested, and so is putting the results into the report, t
 
 - **Stones and water.** The ground is blocked just where there's a stone, or a puddle that's
   scheduled for that step. Each covers at least the circle that you gave it. That it swells by at
-  most a quarter is only tested.
+  most a quarter, and that its edge is smooth, is only tested.
 - **Ants.** No ant is ever on a stone or outside the picture. An ant moves at most one pixel in a
   step, and never into, out of or across the corner of blocked ground. That ants move at all, find
-  leaves, get around obstacles and home again, and can't smell or see through a wall is only tested.
+  leaves, get around obstacles, through an S-bend and home again, turn back from a wall with no gap,
+  and can't smell or see through a wall is only tested.
 - **Scent.** Blocked ground has no scent. Scent appears only under an ant, or beside a pixel that had
   some. In each step it spreads and fades once. Then each ant that's out and not under water lays one
   footprint, or two with a leaf, up to what a pixel can hold. How fast scent fades, and when ants
@@ -139,11 +144,14 @@ check that:
 - stones and water are painted on the ground that they block, to within a pixel
 - a puddle shows only in pictures of when it stood, and tints the nest and the leaves without hiding
   them
+- water is as faint as its share of wet steps and as deep as its deepest puddle, however its lines are
+  ordered, repeated or split
 - each patch is cut back as its own pieces go
 - the ink's outlines are smooth, join pixels at their sides and not their corners, and reach the border
 - the outlines that `despeckle` leaves keep their shapes, and `despeckle 0` changes nothing
 - `trails.svg` has the right guides in the right places, and odd names don't break it
 - `--svg`, `tones` and `despeckle` change neither the pictures nor the report's other lines
+- water that changes takes at most twice the work of the same puddles standing still, in seven scenes
 - the messages and exit codes are right
 - a scene gives the same result on one core as on several.
 
@@ -151,11 +159,11 @@ Nothing checks the textures, or that the trails look like veins.
 
 ## The code
 
-`src/colony.stet` takes one step of the simulation and has the main claims. It uses `obstacles`,
-`ground` (scent) and `harvest` (leaf pieces), and each ant's `errand` (its goal) and `ant` (its
-steering). `links` and `report` make the report, and `exposure`, `scenery` and `picture` the pictures.
-`ink` records which pixels are inked in a tone, and `crumbs` cleans that. `drawing` makes `trails.svg`
-from `contours` (the ink's outlines) and `guides`. The lemmas for `crumbs` and `contours` are in
-`src/proofs`. The tests share six helpers: `sketches` draws a ground, `prints` reads a picture back,
-`sheets` reads an SVG file back, `polygons` measures outlines, and `plain_links` and `plain_crumbs`
-are the plain searches.
+`src/colony.stet` takes one step of the simulation and has the main claims. It uses `obstacles` (their
+shapes, and the pixels that they block), `ground` (scent) and `harvest` (leaf pieces), and each ant's
+`errand` (its goal) and `ant` (its steering). `links` and `report` make the report, and `exposure`,
+`water`, `scenery` and `picture` the pictures. `ink` records which pixels are inked in a tone, and
+`crumbs` cleans that. `drawing` makes `trails.svg` from `contours` (the ink's outlines) and `guides`.
+The lemmas for `crumbs` and `contours` are in `src/proofs`. The tests share six helpers: `sketches`
+draws a ground, `prints` reads a picture back, `sheets` reads an SVG file back, `polygons` measures
+outlines, and `plain_links` and `plain_crumbs` are the plain searches.
