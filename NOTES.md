@@ -1,71 +1,73 @@
 # Notes
 
-## Open questions about the spec
-- Should puddles that overlap, but never stand together, be painted as one water too? The ticket only
-  says so of those that stand together. They are: a spot is as deep as in the deepest puddle that
-  stood on it at any step of the exposure. So a brief flood darkens a lasting puddle's shallows.
-
 ## Rules that must always hold
-1. No ant walks through a stone or standing water.
-2. No scent lies on a stone or in standing water, or seeps through one.
-3. Every leaf piece is at its patch, being carried or in the nest.
-4. A patch is reported as linked if, and only if, an unbroken chain of strongly scented pixels joins
+1. Neither an ant nor scent passes through a stone or standing water, and no scent lies on either.
+2. Every leaf piece is at its patch, being carried or in the nest.
+3. A patch is reported as linked if, and only if, an unbroken chain of strongly scented pixels joins
    it to the nest.
-5. A puddle stands for just the steps that I scheduled.
-6. A route has the color of the period in which its scent lay on the ground.
-7. The same scene always gives the same pictures and the same report.
-8. Neither a patch's place in the list nor its nearness to the nest keeps the ants from other leaves
-   on open ground.
-9. Water that stood for a whole exposure shows wherever it blocked the ants, unless a stone is there.
-10. A refused job writes nothing.
-11. A pixel's center is inside a tone's path if, and only if, that pixel counts as reaching that tone
-    in that period, once specks are dropped and then pinholes filled. None is inked where a stone or
-    water stood throughout, and the report counts just the inked ones.
-12. None of `--svg`, `tones` and `despeckle` changes a byte of the PPM pictures, or any line of the
-    report but the counts of inked pixels.
-13. The same scene and zoom always give the same `trails.svg`.
-14. Without a `despeckle` line, or with `despeckle 0`, nothing is cleaned: just the pixels whose scent
-    reached a tone are inked.
-15. Reordering puddle lines, repeating one, or splitting its schedule over several lines changes no
-    picture, beyond rounding a color by 1.
+4. A puddle stands for just the steps that the scene schedules.
+5. A route has the color of the period in which its scent lay on the ground.
+6. The same scene and zoom always give the same report, pictures and `trails.svg`. Only `trails.svg`
+   and the counts of inked pixels depend on `--svg`, `tones` and `despeckle`.
+7. No patch is favored for its place in the list. Neither that nor its nearness to the nest keeps the
+   ants from other leaves on open ground.
+8. Water that stood for a whole exposure shows wherever it blocked the ants, unless a stone is there.
+9. Reordering puddle lines, repeating one, or splitting its schedule over several lines changes no
+   picture, beyond rounding a color by 1.
+10. A pixel's center is inside a tone's path if, and only if, that pixel is inked, and the report
+    counts just those. The inked pixels are those whose scent reached the tone in that period, once
+    any specks are dropped and then any pinholes filled, of which `despeckle 0` has none. No pixel is
+    inked where a stone or water stood throughout.
+11. A refused job writes nothing.
 
 ## Other rules
-- Stones and puddles are lumpy, with an edge that's a smooth curve at any place and radius. They swell
-  up to a quarter past their radius, and may lie partly or wholly outside the picture. The nest and
-  the patches count as exact circles.
-- The centers of the nest and the patches have to be in the picture, and no stone may cover the
-  nest's.
-- The nest's center is its hole. Water that's on it from the start keeps the colony in until it
-  dries, even if the rest of the nest is dry.
-- An ant that a puddle rises over holds still, with its piece, and lays no scent until it dries.
-- The illustrator names each period and gives its length. Puddles have their own schedule, so one
-  may appear or dry in the middle of a period.
-- A link is judged on the scent that lies on the ground as a period ends, and not on the exposure.
-- The pixels of a chain share sides. Two that only touch at a corner don't count.
-- Ants can't leave the picture. They first come out over the first 500 steps.
+
+### The scene
+- Stones and puddles may lie partly or wholly outside the picture. The centers of the nest and the
+  patches have to be in it, and no stone may cover the nest's.
+- Stones and puddles are lumpy, but the nest and the patches count as exact circles.
+- A puddle has to dry after it appears. It may do either in the middle of a period.
+- Patches need different names. Sizes, radii and coordinates go up to 65535, and seeds, pieces and
+  steps to 4294967295.
+- Periods that name no color take six in turn, so the seventh repeats the first.
+- A zoom over 100 is refused before the scene is read.
+
+### The ants and their scent
+- The ants come out of the nest's center over the first 500 steps. Water that's on it from the start
+  keeps the colony in until it dries, even if the rest of the nest is dry.
+- An ant that a puddle rises over holds still until it dries.
 - A scout sees leaves from 25 pixels outside their circle, unless a stone or water covers them or
   lies in between. It picks at random among the patches that it sees on a trip, and favors those
   that are further from the nest.
 - A scout goes for its pick at once, unless other leaves lie ahead or its pick is within 50 pixels of
   the nest. Then it walks on, at most to the spot that it set out for.
-- An ant only cuts from the patch that it's making for, and walks over any others.
-- Reordering the patch lines may grow different trails, as another seed does, but favors no patch.
+- An ant walks over any leaves but those that it's making for.
+- Reordering the patch lines may grow different trails, as another seed does.
 - A patch between the nest and a nearby border may get only a faint trail.
 - An ant in a dead end follows the obstacle's edge, and leaves it after two laps that brought it no
   closer. So a trail may ring a stone for a while, or a puddle for as long as it covers the nest.
 - Rising water washes away the scent under it. Scent that spreads onto an obstacle is lost.
 - Scent takes about 90 steps to fade by half, so an abandoned route shows faintly in the next
   period's picture.
-- A bare patch is still reported as linked if a strong trail reaches it.
-- Water that stood for only part of an exposure is painted fainter, with the trails from its dry time
-  on top. How faint it is, and its tint on the nest and the leaves, depend only on the share of the
-  steps at which any puddle covered that spot. Leaves are painted as they are when the exposure ends.
-- Overlapping puddles look like one water. A spot looks as it does in the puddle that makes it
-  deepest, which is the one that it's furthest inside of, as a share of the radius.
+
+### The report
+- A link is judged on the scent that lies on the ground as a period ends, and not on the exposure. A
+  bare patch is linked too if a strong trail reaches it.
+- Every number in a report or a message is in plain digits. "1 ant" and "1 pixel" are singular.
+
+### The pictures
+- Overlapping puddles are painted as one water even if they never stand together, so a brief flood
+  darkens a lasting puddle's shallows. A spot looks as it does in the puddle that makes it deepest at
+  any step of the exposure, which is the one that it's furthest inside of, as a share of the radius.
+- How faint water is, and how much it tints what it floods, depend only on the share of the steps at
+  which any puddle covered that spot. The trails from its dry time are painted on top.
 - The flooded parts of the nest and the leaves show through the water, tinted blue. Wet or dry, they
-  hide the trails under them. Stones stay above the water.
-- A zoomed shore is a smooth curve, as a stone's edge is, and doesn't follow the grid's squares. So
-  the outer part of a blocked pixel on the shore may look dry.
+  hide the trails under them. Stones are above the water.
+- Leaves are painted as they are when the exposure ends.
+- A shore or a stone's edge is a smooth curve at any place, radius and zoom, and doesn't follow the
+  grid's squares. So the outer part of a blocked pixel on a zoomed shore may look dry.
+
+### The layers
 - Inked pixels that share a side are joined, and two that only touch at a corner aren't. Ground that
   a trail rings stays clear unless it's a pinhole, and a trail on the border is inked out to the edge.
 - The ink's outline passes between two pixels' centers where the scent falls to the tone, but at
@@ -79,8 +81,3 @@
 - The guide for a chain of one pixel is a dot.
 - XML forbids U+FFFE and U+FFFF, so a name that has either is titled with U+FFFD in its place.
 - `trails.svg` is saved last, after the pictures and the report.
-- Periods that name no color take six in turn, so the seventh repeats the first.
-- Patches need different names. Sizes, radii and coordinates go up to 65535, and seeds, pieces and
-  steps to 4294967295.
-- A zoom over 100 is a wrong command line, which is refused before the scene is read.
-- Every number in a report or a message is in plain digits. "1 ant" and "1 pixel" are singular.
