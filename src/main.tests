@@ -26,6 +26,17 @@ test "a mistake in the whole scene names no line" with scenarios {
   })
 }
 
+test "a covered nest, a repeated name and a puddle that never stands are mistakes" with scenarios {
+  (lines, message) = each(
+    ("stone 12 10 3", "scene: a stone covers the nest's center, where the ants come out"),
+    ("patch oak 50 50 5 9\npatch oak 80 50 5 9", "scene:3: there's already a patch named 'oak'"),
+    ("puddle 50 50 5 from 7 to 7", "scene:2: a puddle has to dry after it appears"),
+  )
+  with_scene("nest 10 10 4\n{lines}\nperiod day 10", () => {
+    expect run_command("scene out") == CommandResult { exit_code: 1, stderr: "trails: {message}\n" }
+  })
+}
+
 test "a scene that can't be read exits with 2" with scenarios {
   with_scene("", () => {
     expect run_command("x out")
@@ -85,8 +96,8 @@ test "saves a picture of each period, and one of them all" with scenarios {
 
 test "a folder that can't be made exits with 3, before any work is done" with scenarios {
   with_scene(quiet_scene, () => {
-    outcome = run_command("scene scene/out")
-    expect (outcome.exit_code, outcome.stdout) == (3, "")
+    expect run_command("scene scene/out")
+      == CommandResult { exit_code: 3, stderr: "trails: \"scene/out\": it isn't a folder\n" }
   })
 }
 

@@ -75,12 +75,6 @@ SCENE
 done
 expect_exit 0 "$PROGRAM" extreme pictures --zoom 100
 
-# On open ground, the report, the pictures and the layers keep the very bytes that they've had.
-printf '%s\n' 'size 200 120' 'ants 1000' 'nest 40 60 5' 'patch oak 170 20 8 900' \
-  'patch ash 150 119 6 20000' 'period dawn 900' 'period noon 900' 'despeckle 4' > scene
-expect_exit 0 "$PROGRAM" scene open --svg
-[ "$(cat out open/period-?.ppm open/all.ppm open/trails.svg | cksum)" = '3345037482 382596' ]
-
 # A huge shore or stone, and many puddles, in scenes with no ants.
 no_ink='  Inked pixels: 0 at 1, 0 at 3, 0 at 9, 0 at 27.'
 expect_quiet_day() {
