@@ -214,9 +214,9 @@ fn Worker.take_step(edit self, ground: Ground, soil: Soil) {
 pub spec fn is_fair_handling(scene: Scene, at: Pixel, before: Size?, after: Size?) -> Bool {
   if after == before { return true }
   if after is some(patch) {
-    before is none and patch < scene.patches.size and scene.patches[patch].area.covers(at)
+    before is none and patch < scene.patches.size and scene.patches[patch].area.contains(at)
   } else {
-    scene.nest.covers(at)
+    scene.nest.contains(at)
   }
 }
 
@@ -247,10 +247,10 @@ fn handle_leaves(edit harvest: Harvest, workers: [Worker], scene: Scene, ground:
     if not worker.is_active(ground) { continue }
     spec earlier = harvest
     if harvest.loads[index] is not none {
-      if scene.nest.covers(worker.at) { harvest.deliver(index) }
+      if scene.nest.contains(worker.at) { harvest.deliver(index) }
     } else if worker.errand is :fetching(patch, _) {
       // It walks over any other leaves, or those would keep it from the ones behind or under them.
-      if scene.patches[patch].area.covers(worker.at) { harvest.cut(index, patch) }
+      if scene.patches[patch].area.contains(worker.at) { harvest.cut(index, patch) }
     }
 
     proof one_more_move(old harvest, earlier, harvest, index)

@@ -447,7 +447,7 @@ test "every scout turns back from a wall with no gap, and sets out again" (
   for step in 0..2500 {
     colony.advance()
     for ant, worker in colony.workers {
-      if colony.scene.nest.covers(worker.at) { last_home[ant] = step }
+      if colony.scene.nest.contains(worker.at) { last_home[ant] = step }
       steps_scouting[ant] = if worker.errand is :scouting(_, _, _) {
         steps_scouting[ant] + 1
       } else {

@@ -84,11 +84,11 @@ pub fn Errand.next(self, now: Situation, edit rng: Rng) -> Errand? {
       if is_over { :returning(none) } else { none }
     }
     :fetching(patch, deadline) => {
-      is_bare = now.pieces_left[patch] == 0 and now.scene.patches[patch].area.covers(now.at)
+      is_bare = now.pieces_left[patch] == 0 and now.scene.patches[patch].area.contains(now.at)
       if is_bare or deadline.has_passed(now) { :returning(none) } else { none }
     }
     :returning(found) => {
-      if not now.scene.nest.covers(now.at) { return none }
+      if not now.scene.nest.contains(now.at) { return none }
       if found is some(patch) and rng.chance(loyalty) { return fetch(now, patch) }
       scout(now, edit rng)
     }

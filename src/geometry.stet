@@ -33,7 +33,8 @@ pub fn Disc.is_near(self, pixel: Pixel, reach: u32) -> Bool {
   @x - reach <= pixel.x <= @x + reach and @y - reach <= pixel.y <= @y + reach
 }
 
-pub fn Disc.covers(self, pixel: Pixel) -> Bool {
+// Whether the pixel is in the exact circle. A stone or a puddle covers more, as `Shape` says.
+pub fn Disc.contains(self, pixel: Pixel) -> Bool {
   claim result
     == ((pixel.x - @x) * (pixel.x - @x) + (pixel.y - @y) * (pixel.y - @y) <= @radius * @radius)
 
@@ -42,9 +43,9 @@ pub fn Disc.covers(self, pixel: Pixel) -> Bool {
   across * across + down * down <= @radius * @radius
 }
 
-test "a disc covers the pixels within its radius" {
+test "a disc contains the pixels within its radius" {
   disc = Disc { x: 10, y: -2, radius: 5 }
-  expect disc.covers(Pixel { x: 13, y: 2 }) and disc.covers(Pixel { x: 5, y: -2 })
-  expect not disc.covers(Pixel { x: 14, y: 2 })
-  expect not disc.covers(Pixel { x: Int.max_value(), y: Int.min_value() })
+  expect disc.contains(Pixel { x: 13, y: 2 }) and disc.contains(Pixel { x: 5, y: -2 })
+  expect not disc.contains(Pixel { x: 14, y: 2 })
+  expect not disc.contains(Pixel { x: Int.max_value(), y: Int.min_value() })
 }

@@ -70,13 +70,13 @@ pub fn Ground.is_clear(self, from: Pixel, to: Pixel) -> Bool {
 // Whether a straight walk toward the disc's center gets into the disc before anything blocks it.
 pub fn Ground.has_straight_way(self, from: Pixel, area: Disc) -> Bool {
   claim if result {
-    any pixel: Pixel { area.covers(pixel) and @is_open(pixel) }
+    any pixel: Pixel { area.contains(pixel) and @is_open(pixel) }
   }
 
   (across, down) = (area.x - from.x, area.y - from.y)
   steps = max(across.abs(), down.abs())
   var at = from, step = 0
-  while not area.covers(at) {
+  while not area.contains(at) {
     step += 1
     next = Pixel { x: from.x + across * step / steps, y: from.y + down * step / steps }
     if not @is_clear(at, next) { return false }

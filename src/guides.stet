@@ -2,7 +2,7 @@
 import math { tau }
 import vectors { Vec2, vec2 }
 import ./geometry { Disc, Vertex, units_per_pixel }
-import ./obstacles { Shape }
+import ./shape { Shape }
 
 // An outline is sampled this many times for each pixel of its radius, which is every half pixel.
 const samples_per_radius = 16

@@ -3,7 +3,7 @@ import ./polygons { Place, center_of, distance_to, place_of, winding }
 
 // Whether the pixel's center is on the right side of the outline, or else nearly on it.
 fn matches_ground(outline: List<Place>, area: Disc, x: Int, y: Int, slack: F64) -> Bool {
-  winding([outline], center_of(x, y)) == Int(obstacles.covers(area, Pixel { x, y }))
+  winding([outline], center_of(x, y)) == Int(Shape.of(area).covers(Pixel { x, y }))
     or distance_to(outline, center_of(x, y)) < slack
 }
 
@@ -33,7 +33,7 @@ test "a huge stone's outline keeps to the edge of the ground that it blocks" {
   expect outline.size < 2 * area.radius  // Most of the samples are left out.
   for y in area.y - area.radius..area.y + area.radius by area.radius / 20 {
     var x = area.x
-    while obstacles.covers(area, Pixel { x, y }) { x += 1 }
+    while Shape.of(area).covers(Pixel { x, y }) { x += 1 }
     expect matches_ground(outline, area, x - 1, y, 0.05)
       and matches_ground(outline, area, x, y, 0.05)
   }

@@ -12,8 +12,8 @@ pub spec fn share_a_side(a: Pixel, b: Pixel) -> Bool { (a.x - b.x).abs() + (a.y 
 // Whether these pixels are an unbroken, strongly scented chain from the patch to the nest.
 pub spec fn is_chain(chain: [Pixel], ground: Ground, strong: Int, patch: Disc, nest: Disc) -> Bool {
   chain.size > 0
-    and patch.covers(chain[0])
-    and nest.covers(chain[chain.size - 1])
+    and patch.contains(chain[0])
+    and nest.contains(chain[chain.size - 1])
     and (every pixel in chain { is_strong(ground, strong, pixel) })
     and every i in 1..chain.size { share_a_side(chain[i - 1], chain[i]) }
 }
@@ -46,14 +46,14 @@ spec fn leads_home(ways: Ways, ground: Ground, strong: Int, nest: Disc) -> Bool 
       and if way is some(next) {
         ways.has(next) and share_a_side(pixel, next)
       } else {
-        nest.covers(pixel)
+        nest.contains(pixel)
       }
   }
 }
 
 spec fn has_nest(ways: Ways, ground: Ground, strong: Int, nest: Disc) -> Bool {
   every pixel: Pixel {
-    if nest.covers(pixel) and is_strong(ground, strong, pixel) { ways.has(pixel) }
+    if nest.contains(pixel) and is_strong(ground, strong, pixel) { ways.has(pixel) }
   }
 }
 
@@ -130,11 +130,11 @@ fn starts(ground: Ground, strong: Int, nest: Disc) -> Ways {
     for x in 0..ground.size.width {
       invariant every seen: Pixel {
         is_before = seen.y < y or (seen.y == y and seen.x < x)
-        if is_before and nest.covers(seen) and is_strong(ground, strong, seen) { ways.has(seen) }
+        if is_before and nest.contains(seen) and is_strong(ground, strong, seen) { ways.has(seen) }
       }
 
       pixel = Pixel { x, y }
-      if nest.covers(pixel) and has_strong_scent(ground, strong, pixel) { ways[pixel] = none }
+      if nest.contains(pixel) and has_strong_scent(ground, strong, pixel) { ways[pixel] = none }
     }
   }
 
@@ -154,7 +154,7 @@ fn chain_from(patch: Disc, ways: Ways, ground: Ground, strong: Int, nest: Disc) 
   }
 
   for pixel, _ in ways {
-    if patch.covers(pixel) { return way_home(pixel, ways, ground, strong, nest) }
+    if patch.contains(pixel) { return way_home(pixel, ways, ground, strong, nest) }
   }
 
   prove every chain: List<Pixel> { not is_chain(chain, ground, strong, patch, nest) } by {
@@ -168,7 +168,7 @@ fn chain_from(patch: Disc, ways: Ways, ground: Ground, strong: Int, nest: Disc) 
 
 fn way_home(from: Pixel, ways: Ways, ground: Ground, strong: Int, nest: Disc) -> List<Pixel> {
   proved require leads_home(ways, ground, strong, nest) and ways.has(from)
-  claim result.size > 0 and result[0] == from and nest.covers(result[result.size - 1])
+  claim result.size > 0 and result[0] == from and nest.contains(result[result.size - 1])
   claim every pixel in result { is_strong(ground, strong, pixel) }
   claim every i in 1..result.size { share_a_side(result[i - 1], result[i]) }
 

@@ -1,93 +1,22 @@
 // Which pixels are under a stone or standing water at each step.
 import parallel
-import shading { noise }
-import vectors { Vec2, vec2 }
 import ./geometry { Coordinate, Disc, Extent, Length, Pixel }
 import ./scene { Puddle, Scene }
+import ./shape { Shape, reach }
 
 // A mask has a row for each y, with a flag for each x.
 pub type Mask = List<List<Bool>>
 
-// How far an outline may swell past its disc, as a share of the radius. `reach` has to allow for
-// it.
-const bulge: F64 = 0.25
-
-// No part of a stone or a puddle is further than this from its center.
-pub fn reach(area: Disc) -> u32 { u32(area.radius + area.radius / 4 + 1) }
-
-// The lumpy shape of the stone or the puddle that was placed on a disc. Its lumps are the heights
-// of noise along a small circle. `heights` has those at the whole numbers around that circle, whose
-// center is at `middle` among them. The rest is worked out in F64s, since a large radius would
-// magnify an F32's rounding into steps.
-pub type Shape { pub readonly area: Disc, middle: Vec2<F64>, heights: [[F32; 5]; 5] }
-
-pub fn Shape.of(area: Disc) -> Shape {
-  claim result.area == area
-
-  center = area.center().point().to_f64() * 0.37
-  corner = center.map(each => (each - 1.5).floor())
-  var heights = [[F32(0); 5]; 5]
-  for y in 0..5 {
-    for x in 0..5 {
-      heights[y][x] = noise((corner + vec2(F64(x), F64(y))).to_f32())
-    }
-  }
-
-  Shape { area, middle: center - corner, heights }
-}
-
-// How far the outline is from the center, along a unit vector. The lumps only go outward, so stones
-// whose discs overlap make a wall with no gap.
-pub fn Shape.radius(self, heading: Vec2<F64>) -> F64 {
-  lump = eased((@height(@middle + heading * 1.3) - 0.15) / 0.7)
-  F64(@area.radius) * (1 + bulge * lump)
-}
-
-// Blends the four heights around a place, as `noise` does.
-fn Shape.height(self, at: Vec2<F64>) -> F64 {
-  (x, y) = (at.x.floor().to_int_clamped(0, 3), at.y.floor().to_int_clamped(0, 3))
-  left = vec2(@heights[y][x], @heights[y + 1][x]).to_f64()
-  right = vec2(@heights[y][x + 1], @heights[y + 1][x + 1]).to_f64()
-  column = left.mix(right, eased(at.x - F64(x)))
-  column.x + (column.y - column.x) * eased(at.y - F64(y))
-}
-
-// Goes smoothly from 0 to 1 as the share does, and is level outside that range.
-fn eased(share: F64) -> F64 {
-  inside = share.clamp(0, 1)
-  inside * inside * (3 - 2 * inside)
-}
-
-// How far inside the outline a point is. It's negative outside.
-pub fn Shape.depth(self, point: Vec2<F32>) -> F32 {
-  offset = point.to_f64() - @area.center().point().to_f64()
-  distance = offset.length()
-  F32(@radius(if distance > 0 { offset / distance } else { offset }) - distance)
-}
-
-pub fn Shape.covers(self, pixel: Pixel) -> Bool {
-  claim if @area.covers(pixel) { result }
-  claim if result { @area.is_near(pixel, reach(@area)) }
-
-  @area.covers(pixel) or (@area.is_near(pixel, reach(@area)) and @depth(pixel.point()) >= 0)
-}
-
-// Whether the pixel is part of the stone or the puddle that was placed on this disc.
-pub fn covers(area: Disc, pixel: Pixel) -> Bool {
-  claim if area.covers(pixel) { result }
-  claim if result { area.is_near(pixel, reach(area)) }
-
-  Shape.of(area).covers(pixel)
-}
-
 pub spec fn is_blocked(scene: Scene, step: Int, pixel: Pixel) -> Bool {
-  scene.stones.any(stone => covers(stone, pixel))
-    or scene.puddles.any(puddle => is_scheduled(puddle, step) and covers(puddle.area, pixel))
+  scene.stones.any(stone => Shape.of(stone).covers(pixel))
+    or scene.puddles.any(
+      puddle => is_scheduled(puddle, step) and Shape.of(puddle.area).covers(pixel)
+    )
 }
 
 // Whether the pixel is in the picture and off every stone. It may be under water.
 pub spec fn is_on_soil(scene: Scene, pixel: Pixel) -> Bool {
-  scene.size.contains(pixel) and not scene.stones.any(stone => covers(stone, pixel))
+  scene.size.contains(pixel) and not scene.stones.any(stone => Shape.of(stone).covers(pixel))
 }
 
 pub spec fn is_scheduled(puddle: Puddle, step: Int) -> Bool {
@@ -122,17 +51,17 @@ spec fn Blockage.count_at(self, pixel: Pixel) -> Int {
 }
 
 spec fn stones_on(stones: [Disc], pixel: Pixel) -> Int {
-  claim result >= 0 and (result > 0) == stones.any(stone => covers(stone, pixel))
+  claim result >= 0 and (result > 0) == stones.any(stone => Shape.of(stone).covers(pixel))
 
-  stones.count(stone => covers(stone, pixel))
+  stones.count(stone => Shape.of(stone).covers(pixel))
 }
 
 spec fn puddles_on(puddles: [Puddle], step: Int, pixel: Pixel) -> Int {
   claim result >= 0
   claim (result > 0)
-    == puddles.any(puddle => is_scheduled(puddle, step) and covers(puddle.area, pixel))
+    == puddles.any(puddle => is_scheduled(puddle, step) and Shape.of(puddle.area).covers(pixel))
 
-  puddles.count(puddle => is_scheduled(puddle, step) and covers(puddle.area, pixel))
+  puddles.count(puddle => is_scheduled(puddle, step) and Shape.of(puddle.area).covers(pixel))
 }
 
 // Whether these are the scene's counts during this step.
@@ -219,7 +148,7 @@ pub spec fn lists_changes(pixels: [Pixel], before: Blockage, after: Blockage) ->
 fn Blockage.add(edit self, area: Disc, change: i32) -> List<Pixel> {
   claim @size == old @size and lists_changes(result, old self, self)
   claim every pixel: Pixel {
-    is_under = @size.contains(pixel) and covers(area, pixel)
+    is_under = @size.contains(pixel) and Shape.of(area).covers(pixel)
     @count_at(pixel) == (old self).count_at(pixel) + if is_under { change } else { 0 }
   }
 
@@ -257,7 +186,7 @@ spec fn has_added(
 ) -> Bool {
   every pixel: Pixel {
     is_done = pixel.y < until.y or (pixel.y == until.y and pixel.x < until.x)
-    is_under = after.size.contains(pixel) and covers(area, pixel)
+    is_under = after.size.contains(pixel) and Shape.of(area).covers(pixel)
     after.count_at(pixel) == before.count_at(pixel) + if is_done and is_under { change } else { 0 }
   }
 }

@@ -3,8 +3,8 @@ import shading { Rgb, vec2 }
 import ./colony { Colony }
 import ./exposure { Film }
 import ./geometry { Disc, Extent }
-import ./obstacles { Shape }
 import ./scenery { Spot }
+import ./shape { Shape }
 import ./water { Water }
 
 // How many of the picture's pixels go across one of the grid's.

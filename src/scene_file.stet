@@ -5,6 +5,7 @@ import ./obstacles { is_on_soil }
 import ./scene {
   Count, CrumbLimit, Patch, Period, Positive, Puddle, Scene, Strength, Tones, max_tones,
 }
+import ./shape { Shape }
 
 // `line` is none if the mistake is in the scene as a whole.
 pub data Mistake { line: Int? = none, message: Text }
@@ -141,7 +142,7 @@ fn Draft.finish(self) -> Scene {
     fail Mistake { message: "the nest's center is outside the picture" }
   }
 
-  if @stones.any(stone => obstacles.covers(stone, nest.center())) {
+  if @stones.any(stone => Shape.of(stone).covers(nest.center())) {
     fail Mistake { message: "a stone covers the nest's center, where the ants come out" }
   }
 

@@ -3,7 +3,7 @@
 import math { tau }
 import shading { Rgb, Vec2, direction, fract, noise, saturate, smoothstep, srgb, vec2, vec3 }
 import ./geometry { Disc }
-import ./obstacles { Shape }
+import ./shape { Shape }
 
 // A place on the grid, and the width there of one pixel of the picture, over which edges are
 // blended.
@@ -27,7 +27,7 @@ fn Spot.offset_from(self, area: Disc) -> Vec2 { @point - area.center().point() }
 
 // A quick way to tell that the stone or the puddle on this disc covers none of the spot.
 pub fn Spot.is_beyond(self, area: Disc) -> Bool {
-  @offset_from(area).length_squared() > (F32(obstacles.reach(area)) + @width).powi(2)
+  @offset_from(area).length_squared() > (F32(shape.reach(area)) + @width).powi(2)
 }
 
 pub fn soil(spot: Spot) -> Rgb {

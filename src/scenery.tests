@@ -36,7 +36,7 @@ test "the edge of a stone or of water is the edge of the ground that it blocks" 
   for pixel in pixels_around(area) {
     // An edge is blended over one pixel, so it's where half is hidden, give or take rounding.
     hidden = hidden_by(kind, area, pixel)
-    if obstacles.covers(area, pixel) { expect hidden > 0.49 } else { expect hidden < 0.51 }
+    if Shape.of(area).covers(pixel) { expect hidden > 0.49 } else { expect hidden < 0.51 }
   }
 }
 
@@ -53,7 +53,7 @@ test "the nest is painted over its circle, and neither it nor a patch much past 
   radius = F32(area.radius)
   for pixel in pixels_around(area) {
     distance = (pixel.point() - area.center().point()).length()
-    if area.covers(pixel) { expect hidden_by(:nest, area, pixel) > 0.49 }
+    if area.contains(pixel) { expect hidden_by(:nest, area, pixel) > 0.49 }
     if distance > 1.15 * radius + 1 { expect hidden_by(:nest, area, pixel) == 0 }
     if distance > 1.3 * radius + 1 { expect hidden_by(:leaves, area, pixel) == 0 }
   }

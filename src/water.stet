@@ -1,7 +1,8 @@
 // What a long exposure sees of the puddles, taken together as one body of water.
-import ./obstacles { Shape }
+import ./obstacles
 import ./scene { Puddle }
 import ./scenery { Flood, Spot }
+import ./shape { Shape }
 
 // A puddle that stood for the steps `start..end` of the exposure.
 data Spell { shape: Shape, start: Int, end: Int }
