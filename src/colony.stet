@@ -1,11 +1,12 @@
 // The whole simulation, a step at a time.
 import random { Rng }
 import ./ant { Ant, Soil, uneven_soil }
+import ./blockage { Blockage }
 import ./errand { Errand, Situation }
 import ./geometry { Pixel }
 import ./ground { Ground, footprint, lingering_scent, saturated, scent_beside }
 import ./harvest { Harvest, is_moved_by_ants, one_more_move }
-import ./obstacles { Blockage, is_blocked, is_on_soil }
+import ./obstacles { is_free, is_on_soil }
 import ./scene { Scene }
 
 pub type Worker {
@@ -21,7 +22,7 @@ pub type Colony {
   pub readonly ground: Ground,
   pub readonly harvest: Harvest,
   pub readonly workers: List<Worker>,
-  blockage: Blockage,
+  blockage: Blockage,  // which tells the ground where it floods and dries
   soil: Soil,
 }
   claim @ground.size == @scene.size and @blockage.is_of(@scene, @step)
@@ -31,11 +32,6 @@ pub type Colony {
   claim every pixel: Pixel { @ground.is_open(pixel) == is_free(@scene, @step, pixel) }
   // No ant is ever on a stone or outside the picture.
   claim every worker in @workers { is_on_soil(@scene, worker.at) }
-
-// Whether the pixel is in the picture, and has no stone or standing water during this step.
-pub spec fn is_free(scene: Scene, step: Int, pixel: Pixel) -> Bool {
-  scene.size.contains(pixel) and not is_blocked(scene, step, pixel)
-}
 
 pub spec fn is_adjacent(from: Pixel, to: Pixel) -> Bool {
   -1 <= to.x - from.x <= 1 and -1 <= to.y - from.y <= 1

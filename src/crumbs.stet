@@ -1,9 +1,8 @@
 // Cleans the specks and the pinholes out of the ink.
 part proofs/crumbs
 
-import ./geometry { Pixel }
+import ./geometry { Mask, Pixel, fits }
 import ./ink { Ink }
-import ./obstacles { Mask, fits }
 import ./scene { CrumbLimit }
 
 // A crumb is a small, whole group of pixels that are all inked or all clear.

@@ -7,10 +7,10 @@ import ./exposure { Exposure }
 import ./geometry { Disc, Extent, Pixel, Vertex }
 import ./guides
 import ./ink { Ink }
-import ./obstacles
 import ./picture { Zoom }
 import ./report
 import ./scene { Period, Scene }
+import ./schedule
 
 // This shows on a light page and on a dark one.
 const guide_gray = colors.rgb(0x80, 0x80, 0x80)
@@ -41,7 +41,7 @@ pub fn Drawing.add_ink(edit self, number: Int, period: Period, exposure: Exposur
 pub fn Drawing.add_guides(edit self, number: Int, period: Period, colony: Colony) {
   end = colony.step + 1
   var shapes = colony.scene.puddles
-    .filter(puddle => obstacles.stands_during(puddle, end - period.steps, end))
+    .filter(puddle => schedule.stands_during(puddle, end - period.steps, end))
     .map(puddle => obstacle(puddle.area))
   for patch, found in report.patch_chains(colony) {
     if found is some(chain) {

@@ -1,4 +1,4 @@
-import ./obstacles
+import ./blockage { Blockage }
 import ./scene_file
 
 const meadow = "size 200 20\nnest 10 10 3\npatch oak 150 10 5 9\nstone 162 10 2\nperiod all 1\n"
@@ -14,7 +14,7 @@ fn decide(
 ) -> Errand? {
   var rng = random.new(seed), current = copy errand
   scene = scene_file.parse(meadow)
-  ground = Ground.new(scene.size, obstacles.Blockage.at(scene, 100).mask())
+  ground = Ground.new(scene.size, Blockage.at(scene, 100).mask())
   pieces_left: List<Count> = [left]
   at = Pixel { x, y: 10 }
   now = Situation { scene, ground, step: 100, at, load, pieces_left, has_met_dead_end }
@@ -33,7 +33,7 @@ fn scouting_to(x: Int, taste: u64 = 0) -> Errand {
 fn first_fetch(line: Str, spot: Int, taste: u64) -> (Int, Size)? {
   var rng = random.new(0), errand = scouting_to(spot, taste)
   scene = scene_file.parse(meadow + line)
-  ground = Ground.new(scene.size, obstacles.Blockage.at(scene, 100).mask())
+  ground = Ground.new(scene.size, Blockage.at(scene, 100).mask())
   pieces_left = scene.patches.map(patch => patch.pieces)
   for x in 10..=spot {
     now = Situation {

@@ -43,6 +43,13 @@ pub fn Disc.contains(self, pixel: Pixel) -> Bool {
   across * across + down * down <= @radius * @radius
 }
 
+// A mask has a row for each y, with a flag for each x.
+pub type Mask = List<List<Bool>>
+
+pub spec fn fits(mask: Mask, size: Extent) -> Bool {
+  mask.size == size.height and every row in mask { row.size == size.width }
+}
+
 test "a disc contains the pixels within its radius" {
   disc = Disc { x: 10, y: -2, radius: 5 }
   expect disc.contains(Pixel { x: 13, y: 2 }) and disc.contains(Pixel { x: 5, y: -2 })

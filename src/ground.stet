@@ -1,6 +1,5 @@
 // The pixel grid: where it's blocked, and the scent that lies on it.
-import ./geometry { Disc, Extent, Pixel }
-import ./obstacles { Mask, fits }
+import ./geometry { Disc, Extent, Mask, Pixel, fits }
 
 // The scent that an ant with no load lays in one step.
 pub const footprint = 2048
@@ -16,6 +15,9 @@ const whole = 4096
 const kept = 3868
 const passed = 49
 
+// `blocked` repeats what the colony's `Blockage` knows, and the colony is proved to keep the two in
+// step. The ants and the spreading scent read it at every step, so it's one byte for each pixel and
+// not a count. It also lets the ground itself claim that no scent lies where it's blocked.
 pub type Ground {
   pub readonly size: Extent,
   pub readonly blocked: Mask,

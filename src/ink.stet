@@ -1,7 +1,6 @@
 // Which pixels are inked in each tone of a period.
 import ./exposure { Exposure }
-import ./geometry { Extent, Pixel }
-import ./obstacles { Mask, fits }
+import ./geometry { Extent, Mask, Pixel, fits }
 import ./scene { Strength }
 
 // The pixels that count as reaching one tone.

@@ -2,13 +2,14 @@
 import cli
 import io
 import system
-import ./colony { Colony, is_free }
+import ./colony { Colony }
 import ./crumbs
 import ./drawing { Drawing }
 import ./exposure { Exposure, Film }
 import ./geometry { Pixel }
 import ./ink { Ink }
-import ./obstacles { is_on_soil }
+import ./lasting
+import ./obstacles { is_free, is_on_soil }
 import ./picture { Zoom }
 import ./report
 import ./scene { Period, Scene, Strength }
@@ -76,7 +77,7 @@ fn ink_period(colony: Colony, period: Period, exposure: Exposure) -> List<Ink> {
       every pixel: Pixel { ink.covers(pixel) == exposure.reaches(pixel, ink.tone) }
     } else {
       blocked =
-        obstacles.mask_throughout(colony.scene, colony.step + 1 - period.steps, colony.step + 1)
+        lasting.mask_throughout(colony.scene, colony.step + 1 - period.steps, colony.step + 1)
       ink == crumbs.cleaned(Ink.new(exposure, ink.tone), colony.scene.despeckle, blocked)
     }
   }
@@ -91,7 +92,7 @@ fn ink_period(colony: Colony, period: Period, exposure: Exposure) -> List<Ink> {
   scene = colony.scene
   if scene.despeckle == 0 { return scene.tones.map(tone => Ink.new(exposure, tone)) }
   end = colony.step + 1
-  blocked = obstacles.mask_throughout(scene, end - period.steps, end)
+  blocked = lasting.mask_throughout(scene, end - period.steps, end)
   scene.tones.map(tone => crumbs.cleaned(Ink.new(exposure, tone), scene.despeckle, blocked))
 }
 

@@ -1,5 +1,6 @@
 // These tests run the real main on a simulated machine.
 import server/scenarios { CommandResult, read_file_bytes, run_command }
+import ./blockage { Blockage }
 import ./ground { Ground, footprint }
 import ./guides
 import ./plain_crumbs { Flags }
@@ -312,7 +313,7 @@ test "no trail marks a stone, or water that stood throughout" (seed: u16) with s
     expect run_command("scene out").exit_code == 0
     busy = saved("period-2")
     var marked = 0
-    for y, row in obstacles.Blockage.at(scene_file.parse(text), 250).mask() {
+    for y, row in Blockage.at(scene_file.parse(text), 250).mask() {
       for x, is_blocked in row {
         if is_blocked { expect busy.at(x, y) == empty.at(x, y) }
         marked += Int(busy.at(x, y) != empty.at(x, y))
@@ -756,7 +757,7 @@ test "each path is cleaned as a plain search would, and the report counts what's
 
     // The puddle is dry as the first period begins, and stands for all of the second.
     for index, start in [0, 81] {
-      blocked = obstacles.Blockage.at(scene, start).mask()
+      blocked = Blockage.at(scene, start).mask()
       counts = scene.tones.map(tone => {
         inked = inked_in(cleaned, index + 1, tone)
         expect inked == plain_crumbs.clean(inked_in(plain, index + 1, tone), limit, blocked)

@@ -1,7 +1,7 @@
 // What a long exposure sees of the puddles, taken together as one body of water.
-import ./obstacles
 import ./scene { Puddle }
 import ./scenery { Flood, Spot }
+import ./schedule
 import ./shape { Shape }
 
 // A puddle that stood for the steps `start..end` of the exposure.
@@ -16,7 +16,7 @@ data Touch { spell: read Spell, depth: F32, cover: F32 }
 // The water in an exposure of the steps `start..end`.
 pub fn Water.during(puddles: [Puddle], start: Int, end: Int) -> Water {
   spells = puddles
-    .filter(puddle => obstacles.stands_during(puddle, start, end))
+    .filter(puddle => schedule.stands_during(puddle, start, end))
     .map(puddle => Spell {
       shape: Shape.of(puddle.area),
       start: max(puddle.appears, start),

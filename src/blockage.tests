@@ -21,21 +21,6 @@ test "a stone stays when the puddle around it dries" {
   expect mask_at(scene, 1)[20][20] and not mask_at(scene, 1)[20][28]
 }
 
-test "a pixel is blocked throughout if puddles take turns on it, but not if it's dry for one step" {
-  scene = scene_file.parse(
-    setting + """
-      stone 45 20 3
-      puddle 20 20 5 from 3 to 6
-      puddle 21 20 5 from 6 to 9
-      puddle 20 20 5 from 10
-      """
-  )
-  (start, end, is_flooded) =
-    each((3, 9, true), (10, 100, true), (2, 9, false), (3, 10, false), (3, 100, false))
-  mask = mask_throughout(scene, start, end)
-  expect mask[20][20] == is_flooded and mask[20][45] and not mask[20][35]
-}
-
 test "a stone covers its disc and at most a quarter more" (x: i8, y: i8, size: u8) {
   radius = Int(size % 60) + 1
   mask = mask_at(Scene { ..scene_file.parse(setting), stones: [Disc { x, y, radius }] }, 0)
