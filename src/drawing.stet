@@ -39,9 +39,8 @@ pub fn Drawing.add_ink(edit self, number: Int, period: Period, exposure: Exposur
 
 // The period is the one that the colony has just finished.
 pub fn Drawing.add_guides(edit self, number: Int, period: Period, colony: Colony) {
-  end = colony.step + 1
   var shapes = colony.scene.puddles
-    .filter(puddle => schedule.stands_during(puddle, end - period.steps, end))
+    .filter(puddle => schedule.stands_during(puddle, period.steps))
     .map(puddle => obstacle(puddle.area))
   for patch, found in report.patch_chains(colony) {
     if found is some(chain) {

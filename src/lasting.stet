@@ -2,15 +2,14 @@
 import ./blockage { Blockage }
 import ./geometry { Mask, Pixel, fits }
 import ./obstacles { is_blocked }
-import ./scene { Scene }
+import ./scene { Scene, Span }
 
-// Marks the pixels that are blocked at every one of the steps `start..end`.
-pub fn mask_throughout(scene: Scene, start: Int, end: Int) -> Mask {
-  require start < end
-  claim marks_throughout(result, scene, start, end)
+// Marks the pixels that are blocked at every one of these steps.
+pub fn mask_throughout(scene: Scene, steps: Span) -> Mask {
+  claim marks_throughout(result, scene, steps)
 
-  var blockage = Blockage.at(scene, start), mask = blockage.mask()
-  for step in start + 1..end {
+  var blockage = Blockage.at(scene, steps.start), mask = blockage.mask()
+  for step in steps.start + 1..steps.end {
     changed = blockage.advance(scene, step)
     unmark_freed(edit mask, changed, blockage)
   }
@@ -18,10 +17,11 @@ pub fn mask_throughout(scene: Scene, start: Int, end: Int) -> Mask {
   mask
 }
 
-pub spec fn marks_throughout(mask: Mask, scene: Scene, start: Int, end: Int) -> Bool {
+pub spec fn marks_throughout(mask: Mask, scene: Scene, steps: Span) -> Bool {
   fits(mask, scene.size) and every pixel: Pixel {
     if scene.size.contains(pixel) {
-      mask[pixel.y][pixel.x] == every step in start..end { is_blocked(scene, step, pixel) }
+      mask[pixel.y][pixel.x]
+        == every step in steps.start..steps.end { is_blocked(scene, step, pixel) }
     }
   }
 }

@@ -12,6 +12,6 @@ test "a pixel is blocked throughout if puddles take turns on it, but not if it's
     """)
   (start, end, is_flooded) =
     each((3, 9, true), (10, 100, true), (2, 9, false), (3, 10, false), (3, 100, false))
-  mask = mask_throughout(scene, start, end)
+  mask = mask_throughout(scene, Span { start, end })
   expect mask[20][20] == is_flooded and mask[20][45] and not mask[20][35]
 }

@@ -9,10 +9,10 @@ import ./exposure { Exposure, Film }
 import ./geometry { Pixel }
 import ./ink { Ink }
 import ./lasting
-import ./obstacles { is_free, is_on_soil }
+import ./obstacles { is_ever_free, is_on_soil }
 import ./picture { Zoom }
 import ./report
-import ./scene { Period, Scene, Strength }
+import ./scene { Scene, Span, Strength }
 import ./scene_file
 
 // Develops pictures of the trails that leafcutter ants lay in SCENE, saves them in FOLDER, and
@@ -29,21 +29,20 @@ Options is cli.Cli { scene as "SCENE", folder as "FOLDER" }
 // Scent takes about 90 steps to fade by half, so an exposure needn't look at every step.
 const steps_per_glimpse = 8
 
-fn run_period(edit colony: Colony, period: Period) -> Exposure {
-  claim colony.scene == old colony.scene and colony.step == old colony.step + period.steps
+fn run_period(edit colony: Colony, steps: Span) -> Exposure {
+  proved require colony.step + 1 == steps.start
+  claim colony.scene == old colony.scene and colony.step + 1 == steps.end
 
   // The exposure sees the period's last step, and every eighth one before it, back to its start.
-  claim result.glimpses == period.steps.ceil_div(8)
+  claim result.glimpses == steps.count().ceil_div(8)
   claim before Exposure.glimpse(exposure, _) {
-    glimpses_left = period.steps.ceil_div(8) - 1 - exposure.glimpses
-    Colony.advance.calls.size == period.steps - 8 * glimpses_left
+    glimpses_left = steps.count().ceil_div(8) - 1 - exposure.glimpses
+    Colony.advance.calls.size == steps.count() - 8 * glimpses_left
   }
 
   // No trail shows where a stone or water stood for the whole period, even if one was there before.
   claim every pixel: Pixel {
-    if result.total_at(pixel) != 0 {
-      any step in old colony.step + 1..=colony.step { is_free(colony.scene, step, pixel) }
-    }
+    if result.total_at(pixel) != 0 { is_ever_free(colony.scene, steps, pixel) }
   }
 
   // Nor is such a pixel inked.
@@ -52,9 +51,9 @@ fn run_period(edit colony: Colony, period: Period) -> Exposure {
   }
 
   var exposure = Exposure.new(colony.scene.size)
-  for steps_left in reverse 0..period.steps {
-    invariant Colony.advance.calls.size == period.steps - steps_left
-    invariant exposure.glimpses == period.steps.ceil_div(8) - steps_left.ceil_div(8)
+  for steps_left in reverse 0..steps.count() {
+    invariant Colony.advance.calls.size == steps.count() - steps_left
+    invariant exposure.glimpses == steps.count().ceil_div(8) - steps_left.ceil_div(8)
 
     colony.advance()
     if steps_left % steps_per_glimpse == 0 { exposure.glimpse(colony.ground) }
@@ -63,42 +62,29 @@ fn run_period(edit colony: Colony, period: Period) -> Exposure {
   exposure
 }
 
-// Whether the pixel was off every stone and dry at any step of the period that has just finished.
-spec fn was_ever_free(colony: Colony, period: Period, pixel: Pixel) -> Bool {
-  any step in colony.step + 1 - period.steps..=colony.step { is_free(colony.scene, step, pixel) }
-}
-
-// The ink for each of the scene's tones, in the period that the colony has just finished.
-fn ink_period(colony: Colony, period: Period, exposure: Exposure) -> List<Ink> {
-  proved require exposure.size == colony.scene.size
-  claim result.map(ink => ink.tone) == colony.scene.tones
+// The ink for each of the scene's tones, from an exposure of these steps.
+fn ink_period(scene: Scene, steps: Span, exposure: Exposure) -> List<Ink> {
+  proved require exposure.size == scene.size
+  claim result.map(ink => ink.tone) == scene.tones
   claim every ink in result {
-    if colony.scene.despeckle == 0 {
+    if scene.despeckle == 0 {
       every pixel: Pixel { ink.covers(pixel) == exposure.reaches(pixel, ink.tone) }
     } else {
-      blocked =
-        lasting.mask_throughout(colony.scene, colony.step + 1 - period.steps, colony.step + 1)
-      ink == crumbs.cleaned(Ink.new(exposure, ink.tone), colony.scene.despeckle, blocked)
+      blocked = lasting.mask_throughout(scene, steps)
+      ink == crumbs.cleaned(Ink.new(exposure, ink.tone), scene.despeckle, blocked)
     }
   }
 
   // Ink is only added where the ground was free at some step of the period.
   claim every ink in result, pixel: Pixel {
     if ink.covers(pixel) and not exposure.reaches(pixel, ink.tone) {
-      was_ever_free(colony, period, pixel)
+      is_ever_free(scene, steps, pixel)
     }
   }
 
-  scene = colony.scene
   if scene.despeckle == 0 { return scene.tones.map(tone => Ink.new(exposure, tone)) }
-  end = colony.step + 1
-  blocked = lasting.mask_throughout(scene, end - period.steps, end)
+  blocked = lasting.mask_throughout(scene, steps)
   scene.tones.map(tone => crumbs.cleaned(Ink.new(exposure, tone), scene.despeckle, blocked))
-}
-
-// How many steps the first `count` periods take.
-spec fn steps_in_first(scene: Scene, count: Int) -> Int {
-  scene.periods.first_items(count).sum(period => period.steps)
 }
 
 fn run(scene: Scene, folder: Path, zoom: Zoom, wants_svg: Bool) {
@@ -114,7 +100,7 @@ fn run(scene: Scene, folder: Path, zoom: Zoom, wants_svg: Bool) {
     number == report.describe.calls.size + 1
       and scene.periods.get(number - 1) == period
       and colony.scene == scene
-      and colony.step + 1 == steps_in_first(scene, number)
+      and colony.step + 1 == period.steps.end
   }
 
   // A period's picture is of its own steps, and the last picture is of them all.
@@ -122,33 +108,25 @@ fn run(scene: Scene, folder: Path, zoom: Zoom, wants_svg: Bool) {
   claim before picture.ppm(colony, steps, _, _) {
     index = picture.ppm.calls.size
     colony.scene == scene
-      and colony.step + 1 == steps_in_first(scene, index + 1)
+      and colony.step + 1 == steps.end
       and steps
-        == if scene.periods.get(index) is some(period) { period.steps } else { colony.step + 1 }
+        == if scene.periods.get(index) is some(period) { period.steps } else { scene.all_steps() }
   }
 
   // With --svg, each period is inked and counted from its own exposure.
-  claim before ink_period(colony, _, _) {
-    colony.scene == scene and colony.step + 1 == steps_in_first(scene, report.describe.calls.size)
-  }
-
   claim before Drawing.add_ink(_, number, period, exposure, inks) {
     number == report.describe.calls.size
       and scene.periods.get(number - 1) == period
       and inks.map(ink => ink.tone) == scene.tones
-      and last run_period(_, period) returned exposure
-      and last ink_period(_, period, exposure) returned inks
+      and last run_period(_, period.steps) returned exposure
+      and last ink_period(scene, period.steps, exposure) returned inks
       and report.describe_ink(inks) called
   }
 
   // However it's cleaned, no ink lies where a stone or water stood for the whole period.
-  claim before Drawing.add_ink(_, number, _, _, inks) {
+  claim before Drawing.add_ink(_, _, period, _, inks) {
     every ink in inks, pixel: Pixel {
-      if ink.covers(pixel) {
-        any step in steps_in_first(scene, number - 1)..steps_in_first(scene, number) {
-          is_free(scene, step, pixel)
-        }
-      }
+      if ink.covers(pixel) { is_ever_free(scene, period.steps, pixel) }
     }
   }
 
@@ -162,10 +140,11 @@ fn run(scene: Scene, folder: Path, zoom: Zoom, wants_svg: Bool) {
   io.make_folders(folder)
   var colony = Colony.new(scene), all_periods = Film.new(scene.size), drawing = Drawing.new()
   for index, period in scene.periods {
-    invariant colony.scene == scene and colony.step + 1 == steps_in_first(scene, index)
+    invariant colony.scene == scene
+    invariant colony.step + 1 == if index == 0 { 0 } else { scene.periods[index - 1].steps.end }
     invariant report.describe.calls.size == index and picture.ppm.calls.size == index
 
-    exposure = run_period(edit colony, period)
+    exposure = run_period(edit colony, period.steps)
     all_periods.add(exposure, period.tint)
 
     var film = Film.new(scene.size)
@@ -173,14 +152,14 @@ fn run(scene: Scene, folder: Path, zoom: Zoom, wants_svg: Bool) {
     io.save("{folder}/period-{index + 1}.ppm", picture.ppm(colony, period.steps, film, zoom))
     io.write_stdout(report.describe(colony, index + 1, period))
     if wants_svg {
-      inks = ink_period(colony, period, exposure)
+      inks = ink_period(scene, period.steps, exposure)
       io.write_stdout(report.describe_ink(inks))
       drawing.add_ink(index + 1, period, exposure, inks)
       drawing.add_guides(index + 1, period, colony)
     }
   }
 
-  io.save("{folder}/all.ppm", picture.ppm(colony, colony.step + 1, all_periods, zoom))
+  io.save("{folder}/all.ppm", picture.ppm(colony, scene.all_steps(), all_periods, zoom))
   if wants_svg { io.save("{folder}/trails.svg", drawing.svg(scene, zoom)) }
 }
 

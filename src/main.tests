@@ -278,9 +278,9 @@ test "each picture and report is of its own steps, however long the periods are"
     var colony = Colony.new(scene), whole = Film.new(scene.size), reports = ""
     for index, period in scene.periods {
       var exposure = Exposure.new(scene.size), film = Film.new(scene.size)
-      for step in 1..=period.steps {
+      for step in 1..=period.steps.count() {
         colony.advance()
-        if step % 8 == period.steps % 8 { exposure.glimpse(colony.ground) }
+        if step % 8 == period.steps.count() % 8 { exposure.glimpse(colony.ground) }
       }
 
       film.add(exposure, period.tint)
@@ -290,7 +290,8 @@ test "each picture and report is of its own steps, however long the periods are"
         == Print.read(picture.ppm(colony, period.steps, film, zoom))
     }
 
-    expect saved("all") == Print.read(picture.ppm(colony, 81 + second + third, whole, zoom))
+    all_steps = Span { start: 0, end: 81 + second + third }
+    expect saved("all") == Print.read(picture.ppm(colony, all_steps, whole, zoom))
     expect outcome == CommandResult { stdout: reports }
   })
 }
@@ -373,9 +374,9 @@ test "just the pixels whose mean scent reaches a tone are inked and counted" (
     var colony = Colony.new(scene)
     for index, period in scene.periods {
       var glimpses = List<Ground>()
-      for step in 1..=period.steps {
+      for step in 1..=period.steps.count() {
         colony.advance()
-        if step % 8 == period.steps % 8 { glimpses.push(colony.ground) }
+        if step % 8 == period.steps.count() % 8 { glimpses.push(colony.ground) }
       }
 
       group = saved_svg().child("period-{index + 1}")

@@ -3,6 +3,7 @@ import shading { Rgb, vec2 }
 import ./colony { Colony }
 import ./exposure { Film }
 import ./geometry { Disc, Extent }
+import ./scene { Span }
 import ./scenery { Spot }
 import ./shape { Shape }
 import ./water { Water }
@@ -26,8 +27,8 @@ data Prop { area: Disc, amount: F32 = 1 }
 
 type Props { water: Water, nests: List<Prop>, patches: List<Prop>, stones: List<Shape> }
 
-// The picture of the colony's last `steps` steps, whose trails are on the film.
-pub fn ppm(colony: Colony, steps: Int, film: Film, zoom: Zoom) -> List<u8> {
+// The picture of these steps, which the colony has just finished, and whose trails are on the film.
+pub fn ppm(colony: Colony, steps: Span, film: Film, zoom: Zoom) -> List<u8> {
   (width, height) = (colony.scene.size.width * zoom, colony.scene.size.height * zoom)
   props = Props.of(colony, steps)
   var pixels = List.filled(3 * width * height, u8(0))
@@ -46,11 +47,10 @@ pub fn ppm(colony: Colony, steps: Int, film: Film, zoom: Zoom) -> List<u8> {
 // Where the center of one of the picture's rows or columns falls on the grid.
 fn on_grid(index: Int, zoom: Zoom) -> F32 { (F32(index) + 0.5) / F32(zoom) - 0.5 }
 
-fn Props.of(colony: Colony, steps: Int) -> Props {
+fn Props.of(colony: Colony, steps: Span) -> Props {
   scene = colony.scene
-  end = colony.step + 1
   Props {
-    water: Water.during(scene.puddles, end - steps, end),
+    water: Water.during(scene.puddles, steps),
     nests: [Prop { area: scene.nest }],
     patches: List.filled_by(scene.patches.size, index => {
       patch = scene.patches[index]

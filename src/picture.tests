@@ -19,7 +19,7 @@ const still_life = """
 fn color_at(x: Int, start: Int, end: Int, text: Str = still_life) -> (Int, Int, Int) {
   var colony = Colony.new(scene_file.parse(text))
   for _ in 0..end { colony.advance() }
-  file = ppm(colony, end - start, Film.new(colony.scene.size), zoom: 1)
+  file = ppm(colony, Span { start, end }, Film.new(colony.scene.size), zoom: 1)
   pixels = file.strip_prefix("P6\n80 20\n255\n") else panic("the header is wrong")
   at = 3 * (10 * 80 + x)
   (pixels[at], pixels[at + 1], pixels[at + 2])
@@ -53,6 +53,8 @@ fn still_colony(lines: Str) -> Colony {
   colony
 }
 
+fn last_step(colony: Colony) -> Span { Span { start: colony.step, end: colony.step + 1 } }
+
 // The picture of a film that saw just one pixel, soaked with scent.
 fn print_of_scent(colony: Colony, at: Pixel, tint: colors.Color, zoom: Zoom) -> Print {
   var ground = copy colony.ground
@@ -60,11 +62,11 @@ fn print_of_scent(colony: Colony, at: Pixel, tint: colors.Color, zoom: Zoom) -> 
   var exposure = Exposure.new(ground.size), film = Film.new(ground.size)
   exposure.glimpse(ground)
   film.add(exposure, tint)
-  Print.read(ppm(colony, 1, film, zoom))
+  Print.read(ppm(colony, last_step(colony), film, zoom))
 }
 
 fn print_without_trails(colony: Colony, zoom: Zoom) -> Print {
-  Print.read(ppm(colony, 1, Film.new(colony.scene.size), zoom))
+  Print.read(ppm(colony, last_step(colony), Film.new(colony.scene.size), zoom))
 }
 
 // Whether the center of a row or column of the picture is less than a pixel of the grid from the
@@ -213,7 +215,9 @@ test "water that stood for part of an exposure is fainter on the nest and the le
   (x, y) = each((3, 7), (21, 9))
   blueness = ["", "{deluge} to 1", "{deluge} to 3", deluge].map(line => {
     colony = crowded_colony(line)
-    Print.read(ppm(colony, 4, Film.new(colony.scene.size), zoom: 1)).at(x, y).blueness()
+    Print.read(ppm(colony, colony.scene.all_steps(), Film.new(colony.scene.size), zoom: 1))
+      .at(x, y)
+      .blueness()
   })
 
   expect blueness[0] < blueness[1] < blueness[2] < blueness[3]
@@ -227,7 +231,10 @@ test "a flood neither hides an earlier trail, nor shows one that's under the nes
   film.add(exposure, colors.rgb(255, 0, 0))
 
   colony = crowded_colony(deluge)
-  (lit, bare) = (Print.read(ppm(colony, 1, film, zoom: 1)), print_without_trails(colony, zoom: 1))
+  (lit, bare) = (
+    Print.read(ppm(colony, last_step(colony), film, zoom: 1)),
+    print_without_trails(colony, zoom: 1),
+  )
   expect lit.at(0, 0).r > 250 and lit.at(0, 0).b < 10
   expect lit.at(3, 7) == bare.at(3, 7) and lit.at(15, 9) == bare.at(15, 9)
 }
@@ -242,7 +249,7 @@ test "a stone stays above the water, on the nest and the leaves too" {
 // The colony as the scene's last period ends.
 fn finished_colony(text: Str) -> Colony {
   var colony = Colony.new(scene_file.parse(text))
-  for _ in 0..colony.scene.periods.sum(period => Int(period.steps)) { colony.advance() }
+  for _ in 0..colony.scene.all_steps().count() { colony.advance() }
   colony
 }
 
@@ -270,7 +277,7 @@ test "a huge puddle or stone has a smooth edge, on the ground and in the picture
 fn print_of_water(puddles: [Text]) -> Print {
   setting = "size 200 200\nants 0\nnest 30 100 6\nperiod day 2000"
   colony = finished_colony("{setting}\n{puddles.join("\n")}")
-  Print.read(ppm(colony, 2000, Film.new(colony.scene.size), zoom: 1))
+  Print.read(ppm(colony, colony.scene.all_steps(), Film.new(colony.scene.size), zoom: 1))
 }
 
 fn stream(schedule: Str) -> List<Text> {
@@ -311,7 +318,7 @@ fn showery_scene(showers: [Shower]) -> Text {
 // The picture of steps 2 to 6, so that water may stand before it, during it and after it.
 fn print_of_showers(showers: [Shower], zoom: Zoom = 1) -> Print {
   colony = finished_colony(showery_scene(showers))
-  Print.read(ppm(colony, 5, Film.new(colony.scene.size), zoom))
+  Print.read(ppm(colony, Span { start: 2, end: 7 }, Film.new(colony.scene.size), zoom))
 }
 
 // For how many of those steps each pixel blocked the ants.

@@ -5,7 +5,7 @@ import ./harvest { Tally }
 import ./ink { Ink }
 import ./links { is_chain }
 import ./geometry { Pixel }
-import ./scene { Period }
+import ./scene { Period, Span }
 
 // `chain` is the number of pixels in a shortest chain to the nest, or none if the patch isn't
 // linked.
@@ -75,8 +75,8 @@ pub fn survey(colony: Colony) -> List<Finding> {
 
 // The report on a period that has just ended. Its `number` counts from 1.
 pub fn describe(colony: Colony, number: Int, period: Period) -> Text {
-  first_step = colony.step + 1 - period.steps
-  var text = "Period {number}, {period.name} (steps {first_step} to {colony.step}, {period.tint})\n"
+  Span { start, end } = period.steps
+  var text = "Period {number}, {period.name} (steps {start} to {end - 1}, {period.tint})\n"
   for patch, finding in survey(colony) {
     text.add("  {colony.scene.patches[patch].name}: {describe_finding(finding)}\n")
   }

@@ -6,7 +6,7 @@ fn reports_of(text: Str) -> List<Text> {
   scene = scene_file.parse(text)
   var colony = Colony.new(scene), reports = List<Text>()
   for index, period in scene.periods {
-    for _ in 0..period.steps { colony.advance() }
+    for _ in 0..period.steps.count() { colony.advance() }
     reports.push(describe(colony, index + 1, period))
   }
 

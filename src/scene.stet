@@ -22,7 +22,18 @@ pub data Patch { name: Text, area: Disc, pieces: Count }
 // Steps count from 0. A puddle with no `dries` stays to the end.
 pub data Puddle { area: Disc, appears: Count, dries: Count? }
 
-pub data Period { name: Text, steps: Positive, tint: Color }
+// The steps `start..end`, of which there's at least one.
+pub data Span { start: Int, end: Int } where 0 <= start < end
+
+pub fn Span.count(self) -> Int { @end - @start }
+
+pub data Period { name: Text, steps: Span, tint: Color }
+
+// The first period starts at step 0, and each of the others where the one before it ends.
+pub type Periods = List<Period>
+  where it.size > 0
+    and it[0].steps.start == 0
+    and every i in 1..it.size { it[i].steps.start == it[i - 1].steps.end }
 
 pub data Scene {
   size: Extent,
@@ -35,5 +46,9 @@ pub data Scene {
   patches: List<Patch>,
   stones: List<Disc>,
   puddles: List<Puddle>,
-  periods: List<Period>,
+  periods: Periods,
+}
+
+pub fn Scene.all_steps(self) -> Span {
+  Span { start: 0, end: @periods[@periods.size - 1].steps.end }
 }

@@ -3,7 +3,7 @@ import colors { Color }
 import ./geometry { Coordinate, Disc, Extent, Length }
 import ./obstacles { is_on_soil }
 import ./scene {
-  Count, CrumbLimit, Patch, Period, Positive, Puddle, Scene, Strength, Tones, max_tones,
+  Count, CrumbLimit, Patch, Period, Positive, Puddle, Scene, Span, Strength, Tones, max_tones,
 }
 import ./shape { Shape }
 
@@ -130,7 +130,9 @@ fn Draft.add_puddle(edit self, area: Disc, appears: Count, dries: Count?) {
   @puddles.push(Puddle { area, appears, dries })
 }
 
-fn Draft.add_period(edit self, name: Str, steps: Positive, tint: Color) {
+fn Draft.add_period(edit self, name: Str, step_count: Positive, tint: Color) {
+  start = @periods.last()?.steps.end else 0
+  steps = Span { start, end: start + step_count }
   @periods.push(Period { name: printable(name), steps, tint })
 }
 

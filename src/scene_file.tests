@@ -39,8 +39,12 @@ test "reads every kind of line" {
       Puddle { area: Disc { x: 150, y: 10, radius: 9 }, appears: 12, dries: none },
     ],
     periods: [
-      Period { name: "dry", steps: 10, tint: colors.rgb(0xff, 0xd7, 0) },
-      Period { name: "wet", steps: 20, tint: colors.rgb(0x2e, 0xc4, 0xf0) },
+      Period { name: "dry", steps: Span { start: 0, end: 10 }, tint: colors.rgb(0xff, 0xd7, 0) },
+      Period {
+        name: "wet",
+        steps: Span { start: 10, end: 30 },
+        tint: colors.rgb(0x2e, 0xc4, 0xf0),
+      },
     ],
   }
 }

@@ -1,6 +1,6 @@
 import shading { black, white }
 import ./geometry { Pixel }
-import ./scene { Puddle }
+import ./scene { Puddle, Span }
 import ./water { Water }
 
 type Kind = stone | water | nest | leaves
@@ -8,7 +8,7 @@ type Kind = stone | water | nest | leaves
 // How much of what's under it the thing hides at this pixel, from 0 to 1.
 fn hidden_by(kind: Kind, area: Disc, pixel: Pixel) -> F32 {
   spot = Spot { point: pixel.point(), width: 1 }
-  lasting = Water.during([Puddle { area, appears: 0, dries: none }], 0, 1)
+  lasting = Water.during([Puddle { area, appears: 0, dries: none }], Span { start: 0, end: 1 })
   over = [black, white].map(under => match kind {
     :stone => stone(under, spot, Shape.of(area))
     :water => if lasting.at(spot) is some(flood) { water(under, spot, flood) } else { under }

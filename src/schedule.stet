@@ -1,5 +1,5 @@
 // When a puddle stands.
-import ./scene { Puddle }
+import ./scene { Puddle, Span }
 
 pub spec fn is_scheduled(puddle: Puddle, step: Int) -> Bool {
   puddle.appears <= step and not (puddle.dries is some(dries) and dries <= step)
@@ -11,10 +11,10 @@ pub fn stands(puddle: Puddle, step: Int) -> Bool {
   if puddle.dries is some(dries) { puddle.appears <= step < dries } else { puddle.appears <= step }
 }
 
-// Whether the puddle stands at any of the steps `start..end`.
-pub fn stands_during(puddle: Puddle, start: Int, end: Int) -> Bool {
-  claim result == any step in start..end { is_scheduled(puddle, step) }
+// Whether the puddle stands at any of these steps.
+pub fn stands_during(puddle: Puddle, steps: Span) -> Bool {
+  claim result == any step in steps.start..steps.end { is_scheduled(puddle, step) }
 
-  earliest = max(puddle.appears, start)
-  earliest < end and stands(puddle, earliest)
+  earliest = max(puddle.appears, steps.start)
+  earliest < steps.end and stands(puddle, earliest)
 }

@@ -1,29 +1,29 @@
 // What a long exposure sees of the puddles, taken together as one body of water.
-import ./scene { Puddle }
+import ./scene { Puddle, Span }
 import ./scenery { Flood, Spot }
 import ./schedule
 import ./shape { Shape }
 
-// A puddle that stood for the steps `start..end` of the exposure.
-data Spell { shape: Shape, start: Int, end: Int }
+// A puddle, and the steps of the exposure at which it stood.
+data Spell { shape: Shape, steps: Span }
 
 // The spells are in order of their starts.
-pub type Water { steps: Int, spells: List<Spell> }
+pub type Water { steps: Span, spells: List<Spell> }
 
 // A puddle that covers some of a spot. `cover` is less than 1 only on its shore.
 data Touch { spell: read Spell, depth: F32, cover: F32 }
 
-// The water in an exposure of the steps `start..end`.
-pub fn Water.during(puddles: [Puddle], start: Int, end: Int) -> Water {
-  spells = puddles
-    .filter(puddle => schedule.stands_during(puddle, start, end))
-    .map(puddle => Spell {
-      shape: Shape.of(puddle.area),
-      start: max(puddle.appears, start),
-      end: min(puddle.dries else end, end),
-    })
+// The water in an exposure of these steps.
+pub fn Water.during(puddles: [Puddle], steps: Span) -> Water {
+  spells = puddles.filter(puddle => schedule.stands_during(puddle, steps)).map(puddle => Spell {
+    shape: Shape.of(puddle.area),
+    steps: Span {
+      start: max(puddle.appears, steps.start),
+      end: min(puddle.dries else steps.end, steps.end),
+    },
+  })
 
-  Water { steps: end - start, spells: spells.sorted_by(spell => spell.start) }
+  Water { steps, spells: spells.sorted_by(spell => spell.steps.start) }
 }
 
 // Leaves out the puddles that can't show in this row.
@@ -44,17 +44,21 @@ pub fn Water.at(self, spot: Spot) -> Flood? {
 
   // The radius settles a tie, so that the order of the lines never does.
   deepest = try touches.max_by(touch => (touch.depth / touch.radius(), touch.radius()))
-  Flood { wetness: wetness(touches, @steps), depth: deepest.depth, radius: deepest.radius() }
+  Flood {
+    wetness: wetness(touches, @steps.count()),
+    depth: deepest.depth,
+    radius: deepest.radius(),
+  }
 }
 
 fn Touch.radius(self) -> F32 { F32(@spell.shape.area.radius) }
 
 // Shores divide a spot into strips, each under the puddles that cover at least that much of it. A
 // strip shows as strongly as the square root of the share of the steps at which it was wet.
-fn wetness(touches: [Touch], steps: Int) -> F32 {
+fn wetness(touches: [Touch], step_count: Int) -> F32 {
   var total: F32 = 0, done: F32 = 0
   while next_cover(touches, above: done) is some(cover) {
-    total += (cover - done) * (F32(wet_steps(touches, cover)) / F32(steps)).sqrt()
+    total += (cover - done) * (F32(wet_steps(touches, cover)) / F32(step_count)).sqrt()
     done = cover
   }
 
@@ -74,9 +78,10 @@ fn next_cover(touches: [Touch], above: F32) -> F32? {
 fn wet_steps(touches: [Touch], cover: F32) -> Int {
   var count = 0, counted_until = 0
   for touch in touches {
-    if touch.cover < cover or touch.spell.end <= counted_until { continue }
-    count += touch.spell.end - max(touch.spell.start, counted_until)
-    counted_until = touch.spell.end
+    steps = touch.spell.steps
+    if touch.cover < cover or steps.end <= counted_until { continue }
+    count += steps.end - max(steps.start, counted_until)
+    counted_until = steps.end
   }
 
   count
