@@ -1,11 +1,15 @@
 // These tests run the real main on a simulated machine.
 import server/scenarios { CommandResult, read_file_bytes, run_command }
 import ./blockage { Blockage }
+import ./colony { Colony }
+import ./exposure { Exposure, Film }
 import ./ground { Ground, footprint }
 import ./guides
 import ./plain_crumbs { Flags }
 import ./polygons { center_of, place_of, winding }
 import ./prints { Print }
+import ./report
+import ./scene { Span }
 import ./sheets { Element }
 
 // Runs a test's commands on a machine where the file "scene" has this text.
