@@ -1,14 +1,13 @@
 // The trails as layers of ink in an SVG file, with hidden guides above them.
 import colors { Color }
 import markup
-import ./colony { Colony }
 import ./contours
 import ./exposure { Exposure }
+import ./findings { Finding }
 import ./geometry { Disc, Extent, Pixel, Vertex }
 import ./guides
 import ./ink { Ink }
 import ./picture { Zoom }
-import ./report
 import ./scene { Period, Scene }
 import ./schedule
 
@@ -37,15 +36,18 @@ pub fn Drawing.add_ink(edit self, number: Int, period: Period, exposure: Exposur
   @ink.push("<g id=\"period-{number}\"><title>{period.name}</title>\n{paths}</g>\n")
 }
 
-// The period is the one that the colony has just finished.
-pub fn Drawing.add_guides(edit self, number: Int, period: Period, colony: Colony) {
-  var shapes = colony.scene.puddles
+pub fn Drawing.add_guides(
+  edit self,
+  number: Int,
+  period: Period,
+  scene: Scene,
+  findings: [Finding],
+) {
+  var shapes = scene.puddles
     .filter(puddle => schedule.stands_during(puddle, period.steps))
     .map(puddle => obstacle(puddle.area))
-  for patch, found in report.patch_chains(colony) {
-    if found is some(chain) {
-      shapes.push(chain_line(chain, colony.scene.patches[patch].name))
-    }
+  for patch, finding in findings {
+    if finding.chain is some(chain) { shapes.push(chain_line(chain, scene.patches[patch].name)) }
   }
 
   @period_guides.push(guide_group("period-{number}-guides", darkened(period.tint), shapes))

@@ -4,6 +4,7 @@ import ./colony { Colony }
 import ./drawing { Drawing }
 import ./exposing { run_period }
 import ./exposure { Film }
+import ./findings { survey }
 import ./geometry { Pixel }
 import ./inking { ink_period }
 import ./obstacles { is_ever_free, is_on_soil }
@@ -20,11 +21,17 @@ pub fn run(scene: Scene, folder: Path, zoom: Zoom, wants_svg: Bool) {
 
   // Each period is reported on, in order, as its last step ends.
   claim if succeeds { report.describe.calls.size == scene.periods.size }
-  claim before report.describe(colony, number, period) {
+  claim before report.describe(colony, number, period, findings) {
     number == report.describe.calls.size + 1
       and scene.periods.get(number - 1) == period
       and colony.scene == scene
       and colony.step + 1 == period.steps.end
+      and last survey(colony) returned findings
+  }
+
+  // The guides have the chains that were reported.
+  claim before Drawing.add_guides(_, number, period, _, findings) {
+    last report.describe(_, number, period, findings) returned _
   }
 
   // A period's picture is of its own steps, and the last picture is of them all.
@@ -74,12 +81,13 @@ pub fn run(scene: Scene, folder: Path, zoom: Zoom, wants_svg: Bool) {
     var film = Film.new(scene.size)
     film.add(exposure, period.tint)
     io.save("{folder}/period-{index + 1}.ppm", picture.ppm(colony, period.steps, film, zoom))
-    io.write_stdout(report.describe(colony, index + 1, period))
+    findings = survey(colony)
+    io.write_stdout(report.describe(colony, index + 1, period, findings))
     if wants_svg {
       inks = ink_period(scene, period.steps, exposure)
       io.write_stdout(report.describe_ink(inks))
       drawing.add_ink(index + 1, period, exposure, inks)
-      drawing.add_guides(index + 1, period, colony)
+      drawing.add_guides(index + 1, period, scene, findings)
     }
   }
 

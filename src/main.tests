@@ -3,6 +3,7 @@ import server/scenarios { CommandResult, read_file_bytes, run_command }
 import ./blockage { Blockage }
 import ./colony { Colony }
 import ./exposure { Exposure, Film }
+import ./findings { survey }
 import ./ground { Ground, footprint }
 import ./guides
 import ./plain_crumbs { Flags }
@@ -289,7 +290,7 @@ test "each picture and report is of its own steps, however long the periods are"
 
       film.add(exposure, period.tint)
       whole.add(exposure, period.tint)
-      reports.add(report.describe(colony, index + 1, period))
+      reports.add(report.describe(colony, index + 1, period, survey(colony)))
       expect saved("period-{index + 1}")
         == Print.read(picture.ppm(colony, period.steps, film, zoom))
     }

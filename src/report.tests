@@ -1,3 +1,5 @@
+import ./findings { survey }
+import ./ground { footprint }
 import ./plain_links { shortest_chain }
 import ./scene_file
 
@@ -7,7 +9,7 @@ fn reports_of(text: Str) -> List<Text> {
   var colony = Colony.new(scene), reports = List<Text>()
   for index, period in scene.periods {
     for _ in 0..period.steps.count() { colony.advance() }
-    reports.push(describe(colony, index + 1, period))
+    reports.push(describe(colony, index + 1, period, survey(colony)))
   }
 
   reports
@@ -38,10 +40,8 @@ test "each period's report gives its steps, its color and each patch" {
     """
 }
 
-expect describe_finding(Finding {
-  chain: 41,
-  pieces: Tally { at_patch: 1, carried: 2, in_nest: 3 },
-}) == "linked by a chain of 41 pixels. Pieces: 1 at the patch, 2 carried, 3 in the nest."
+expect describe_patch(41, Tally { at_patch: 1, carried: 2, in_nest: 3 })
+  == "linked by a chain of 41 pixels. Pieces: 1 at the patch, 2 carried, 3 in the nest."
 
 // The report's lines about the patches, worked out from the scent and the loads themselves.
 fn plain_lines(colony: Colony) -> List<Text> {
@@ -80,7 +80,7 @@ test "each patch's line has its own name, link and counts" (seed: u16, strength:
   for step in 1..=400 {
     colony.advance()
     if step % 100 == 0 {
-      expect describe(colony, 1, scene.periods[0]).lines()[1..].join("\n")
+      expect describe(colony, 1, scene.periods[0], survey(colony)).lines()[1..].join("\n")
         == plain_lines(colony).join("\n")
     }
   }
@@ -113,7 +113,7 @@ test "thousands of waiting ants are counted in plain digits" {
 }
 
 test "a finding's numbers are in plain digits, however large they are" (size: Size, pieces: Tally) {
-  line = describe_finding(Finding { chain: size, pieces })
+  line = describe_patch(size, pieces)
   expect line.words().filter_map(word => word.to_int())
     == [size, pieces.at_patch, pieces.carried, pieces.in_nest]
   expect line.contains(if size == 1 { " pixel." } else { " pixels." })
