@@ -22,19 +22,20 @@ pub fn largest_zoom(size: Extent) -> Int {
   (max_pixels / size.pixels()).isqrt()
 }
 
-// Something to paint, with how much of it there is, from 0 to 1.
-data Prop { area: Disc, amount: F32 = 1 }
+// A patch's leaves, with the share of its pieces that's left, from 0 to 1.
+data Foliage { area: Disc, left: F32 }
 
-type Props { water: Water, nests: List<Prop>, patches: List<Prop>, stones: List<Shape> }
+// All that's painted besides the soil and the trails.
+type Setting { water: Water, nest: Disc, patches: List<Foliage>, stones: List<Shape> }
 
 // The picture of these steps, which the colony has just finished, and whose trails are on the film.
 pub fn ppm(colony: Colony, steps: Span, film: Film, zoom: Zoom) -> List<u8> {
   (width, height) = (colony.scene.size.width * zoom, colony.scene.size.height * zoom)
-  props = Props.of(colony, steps)
+  setting = Setting.of(colony, steps)
   var pixels = List.filled(3 * width * height, u8(0))
   pixels.parallel_chunks(3 * width, (start, edit row) => {
     y = on_grid(start / (3 * width), zoom)
-    in_row = props.near_row(y)
+    in_row = setting.near_row(y)
     for x in 0..width {
       spot = Spot { point: vec2(on_grid(x, zoom), y), width: 1 / F32(zoom) }
       row[3 * x..3 * x + 3].copy_from(bytes_of(paint(spot, in_row, film)))
@@ -47,40 +48,35 @@ pub fn ppm(colony: Colony, steps: Span, film: Film, zoom: Zoom) -> List<u8> {
 // Where the center of one of the picture's rows or columns falls on the grid.
 fn on_grid(index: Int, zoom: Zoom) -> F32 { (F32(index) + 0.5) / F32(zoom) - 0.5 }
 
-fn Props.of(colony: Colony, steps: Span) -> Props {
+fn Setting.of(colony: Colony, steps: Span) -> Setting {
   scene = colony.scene
-  Props {
+  Setting {
     water: Water.during(scene.puddles, steps),
-    nests: [Prop { area: scene.nest }],
+    nest: scene.nest,
     patches: List.filled_by(scene.patches.size, index => {
       patch = scene.patches[index]
       left = colony.harvest.at_patch[index]
-      Prop { area: patch.area, amount: if left == 0 { 0 } else { F32(left) / F32(patch.pieces) } }
+      Foliage { area: patch.area, left: if left == 0 { 0 } else { F32(left) / F32(patch.pieces) } }
     }),
     stones: scene.stones.map(Shape.of),
   }
 }
 
-fn Props.near_row(self, y: F32) -> Props {
-  Props {
+// Leaves out what can't show in this row, so that each spot has less to look through.
+fn Setting.near_row(self, y: F32) -> Setting {
+  Setting {
     water: @water.near_row(y),
-    nests: @nests.filter(prop => scenery.is_near_row(prop.area, y)),
-    patches: @patches.filter(prop => scenery.is_near_row(prop.area, y)),
+    nest: @nest,
+    patches: @patches.filter(patch => scenery.is_near_row(patch.area, y)),
     stones: @stones.filter(stone => scenery.is_near_row(stone.area, y)),
-  }
-}
-
-fn each_near(props: [Prop], spot: Spot, visit: fn(Prop)) {
-  for prop in props {
-    if (spot.point.x - F32(prop.area.x)).abs() <= scenery.extent(prop.area) { visit(prop) }
   }
 }
 
 // The water goes under the trails, so that a route from before it rose still shows. The nest and
 // the leaves go over the trails, so where they're flooded they take on the water's color instead.
-fn paint(spot: Spot, props: Props, film: Film) -> Rgb {
+fn paint(spot: Spot, setting: Setting, film: Film) -> Rgb {
   var color = scenery.soil(spot), wetness: F32 = 0
-  if props.water.at(spot) is some(flood) {
+  if setting.water.at(spot) is some(flood) {
     color = scenery.water(color, spot, flood)
     wetness = flood.wetness
   }
@@ -88,13 +84,15 @@ fn paint(spot: Spot, props: Props, film: Film) -> Rgb {
   glow = film.glow_at(spot.point)
   color = color * (1 - glow.cover) + glow.light
 
-  each_near(props.nests, spot, prop => { color = scenery.nest(color, spot, prop.area, wetness) })
+  if spot.is_near(setting.nest) { color = scenery.nest(color, spot, setting.nest, wetness) }
+  for Foliage { area, left } in setting.patches {
+    if spot.is_near(area) { color = scenery.leaves(color, spot, area, left, wetness) }
+  }
 
-  each_near(props.patches, spot, prop => {
-    color = scenery.leaves(color, spot, prop.area, prop.amount, wetness)
-  })
+  for stone in setting.stones {
+    if spot.is_near(stone.area) { color = scenery.stone(color, spot, stone) }
+  }
 
-  for stone in props.stones { color = scenery.stone(color, spot, stone) }
   color
 }
 

@@ -15,20 +15,27 @@ pub data Flood { wetness: F32, depth: F32, radius: F32 }
 
 const toward_sun = vec3(-0.45, -0.55, 0.7)
 
-// Nothing that's painted for a disc is further than this from its center.
-pub fn extent(area: Disc) -> F32 { F32(area.radius) * 1.7 + 2 }
+// The lengths of leaves, in radii of their patch. Each is up to `leaf_variation` longer.
+const lower_leaf_length: F32 = 1.1
+const upper_leaf_length: F32 = 0.85
+const leaf_variation: F32 = 0.2
 
-pub fn is_near_row(area: Disc, y: F32) -> Bool { (y - F32(area.y)).abs() <= extent(area) }
+// Nothing that's painted for a disc is further than this from its center. The longest leaves stand
+// out more than a shape's lumps or the nest's crumbs, and the extra pixel is for blending an edge.
+fn paint_radius(area: Disc) -> F32 { F32(area.radius) * (lower_leaf_length + leaf_variation) + 1 }
+
+// Whether what's painted for the disc can show on this spot. Skipping the rest only saves time.
+pub fn Spot.is_near(self, area: Disc) -> Bool {
+  @offset_from(area).length_squared() <= paint_radius(area).powi(2)
+}
+
+// The same, for any spot in a row.
+pub fn is_near_row(area: Disc, y: F32) -> Bool { (y - F32(area.y)).abs() <= paint_radius(area) }
 
 // How much of the spot is covered by a shape that it's `depth` inside of.
 pub fn Spot.cover(self, depth: F32) -> F32 { saturate(depth / @width + 0.5) }
 
 fn Spot.offset_from(self, area: Disc) -> Vec2 { @point - area.center().point() }
-
-// A quick way to tell that the stone or the puddle on this disc covers none of the spot.
-pub fn Spot.is_beyond(self, area: Disc) -> Bool {
-  @offset_from(area).length_squared() > (F32(shape.reach(area)) + @width).powi(2)
-}
 
 pub fn soil(spot: Spot) -> Rgb {
   mottle = 0.5 * noise(spot.point / 70) + 0.3 * noise(spot.point / 13) + 0.2 * noise(spot.point / 2)
@@ -75,7 +82,8 @@ pub fn leaves(under: Rgb, spot: Spot, area: Disc, left: F32, wetness: F32) -> Rg
     variation = shading.random(index + 14 * (area.x + area.y))
     turns = (F32(index) + twist + 0.3 * variation + if is_lower { 0.5 } else { 0 }) / 7
     along = direction(tau * turns)
-    length = F32(area.radius) * (0.2 * variation + if is_lower { 1.1 } else { 0.85 })
+    shortest = if is_lower { lower_leaf_length } else { upper_leaf_length }
+    length = F32(area.radius) * (leaf_variation * variation + shortest)
     green = if is_lower { srgb(0x2c7a35) } else { srgb(0x62b33e) }
     place = vec2(offset.dot(along), offset.cross(along)) / length
     color = leaf(color, Spot { point: place, width: spot.width / length }, green, left, wetness)
@@ -99,7 +107,6 @@ fn leaf(under: Rgb, spot: Spot, green: Rgb, left: F32, wetness: F32) -> Rgb {
 }
 
 pub fn stone(under: Rgb, spot: Spot, shape: Shape) -> Rgb {
-  if spot.is_beyond(shape.area) { return under }
   (offset, depth) = (spot.offset_from(shape.area), shape.depth(spot.point))
   slope = offset / (offset.length() + depth)
   normal = vec3(slope.x, slope.y, saturate(1 - slope.length_squared()).sqrt())

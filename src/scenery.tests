@@ -40,10 +40,11 @@ test "the edge of a stone or of water is the edge of the ground that it blocks" 
   }
 }
 
-test "nothing is painted past its extent, where the picture would cut it off" (area: Disc) {
+test "nothing is painted on a spot or a row that the picture skips" (area: Disc) {
   kind = each(Kind.all)
   for pixel in pixels_around(area) {
-    if (pixel.point() - area.center().point()).length() > extent(area) {
+    spot = Spot { point: pixel.point(), width: 1 }
+    if not (spot.is_near(area) and is_near_row(area, spot.point.y)) {
       expect hidden_by(kind, area, pixel) == 0
     }
   }

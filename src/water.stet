@@ -35,7 +35,7 @@ pub fn Water.near_row(self, y: F32) -> Water {
 pub fn Water.at(self, spot: Spot) -> Flood? {
   var touches = List<Touch>()
   for spell in @spells {
-    if spot.is_beyond(spell.shape.area) { continue }
+    if not spot.is_near(spell.shape.area) { continue }
     depth = spell.shape.depth(spot.point)
     if spot.cover(depth) > 0 {
       touches.push(Touch { spell, depth, cover: spot.cover(depth) })
