@@ -1,4 +1,4 @@
-import ./sketches { sketched_ground }
+import ./testing/sketches { sketched_ground }
 
 const start = Pixel { x: 0, y: 3 }
 

@@ -86,14 +86,14 @@ test "ants work their way out of a dead end and around it" {
   expect colony.harvest.in_nest == [20]
 }
 
-type Place = Int where 0 <= it < 16
+type Offset = Int where 0 <= it < 16
 type Radius = Int where 1 <= it <= 4
 type Delay = Int where 0 <= it < 40
 
 // Checks the rules from the outside, with plain circles and none of the code's own geometry.
 test "wherever a puddle comes and goes, no ant moves in it and no piece is lost" (
-  x: Place,
-  y: Place,
+  x: Offset,
+  y: Offset,
   radius: Radius,
   delay: Delay,
   seed: u16,
@@ -171,8 +171,8 @@ fn is_within(at: Pixel, x: Int, y: Int, radius: Int) -> Bool {
 
 // The ash may overlap the oak or the nest, and the water covers the nest for a while.
 test "a ledger of what each ant picks up and puts down agrees with the counts" (
-  x: Place,
-  y: Place,
+  x: Offset,
+  y: Offset,
   seed: u16,
 ) {
   var colony = colony_in("""
@@ -243,8 +243,8 @@ fn barrier_lines(barrier: Barrier, x: Int, y: Int) -> Text {
 
 test "leaves that are out of reach never keep the ants from those that aren't" (
   barrier: Barrier,
-  column: Place,
-  y: Place,
+  column: Offset,
+  y: Offset,
   is_listed_first: Bool,
   seed: u16,
 ) {
@@ -276,7 +276,7 @@ test "ants don't go on circling a stone after the puddle that touched it has dri
   expect colony.harvest.in_nest == [60]
 }
 
-data Lump { x: Place, y: Place, radius: Radius }
+data Lump { x: Offset, y: Offset, radius: Radius }
 
 // The stones leave a way along the top and the bottom. The puddle floods the nest.
 test "wherever the stones lie, every piece gets home once the water has dried" (
@@ -317,7 +317,7 @@ type Border = top | bottom | left | right
 // While the nest is flooded, the ants crowd along the border on each side of it.
 test "every piece gets home to a nest that's anywhere on the picture's border" (
   border: Border,
-  along: Place,
+  along: Offset,
   radius: Radius,
   margin: Radius,
   seed: u16,
@@ -411,8 +411,8 @@ fn Layout.wall(self, x: Int, top: Int, bottom: Int, is_water: Bool) -> Text {
 
 test "the ants keep bringing leaves through an S-bend, whichever way it runs" (
   layout: Layout,
-  first: Place,
-  second: Place,
+  first: Offset,
+  second: Offset,
   is_water: Bool,
   seed: u16,
 ) {
@@ -432,7 +432,7 @@ test "the ants keep bringing leaves through an S-bend, whichever way it runs" (
 // No spot is over 180 pixels away, across and down. So a scout turns back within 1080 steps.
 test "every scout turns back from a wall with no gap, and sets out again" (
   layout: Layout,
-  x: Place,
+  x: Offset,
   is_water: Bool,
   seed: u16,
 ) {

@@ -1,13 +1,13 @@
 import random
 import vectors { vec2 }
 import ./ground { footprint }
-import ./polygons { Place, center_of, distance_to, place_of, winding }
 import ./scene { Strength }
-import ./sketches { sketched_exposure, sketched_ground }
+import ./testing/polygons { Point, center_of, distance_to, point_of, winding }
+import ./testing/sketches { sketched_exposure, sketched_ground }
 
-fn traced(rows: [Str], tone: Strength) -> List<List<Place>> {
+fn traced(rows: [Str], tone: Strength) -> List<List<Point>> {
   exposure = sketched_exposure(rows)
-  outlines(Ink.new(exposure, tone), exposure).map(outline => outline.map(place_of))
+  outlines(Ink.new(exposure, tone), exposure).map(outline => outline.map(point_of))
 }
 
 type Small = Int where 1 <= it <= 9
@@ -59,12 +59,12 @@ test "a trail on the border is inked out to the edge, and into the corners" {
   ink = traced(["909", "000", "909"], 4)
   (along, out) = (each(0.01, 0.99, 2.01, 2.99), each(0.01, 2.99))
   expect winding(ink, vec2(along, out)) == 1 and winding(ink, vec2(out, along)) == 1
-  expect ink.all(outline => outline.all(place => 0 <= place.x <= 3 and 0 <= place.y <= 3))
+  expect ink.all(outline => outline.all(point => 0 <= point.x <= 3 and 0 <= point.y <= 3))
 }
 
 test "an outline passes where the scent falls to the tone, and stops at a stone's side" {
   (row, tone, end) = each(("91", 7, 0.75), ("91", 3, 1.25), ("91", 9, 0.55), ("9#", 1, 1.0))
-  expect traced([row], tone)[0].max_by(place => place.x)?.x == end
+  expect traced([row], tone)[0].max_by(point => point.x)?.x == end
 }
 
 test "a straight trail has a straight outline at any slant" {
@@ -82,8 +82,8 @@ test "a straight trail has a straight outline at any slant" {
   var exposure = Exposure.new(ground.size)
   exposure.glimpse(ground)
   [outline] = outlines(Ink.new(exposure, 5), exposure) else panic("the trail is in one piece")
-  for place in outline.map(place_of).filter(place => 0 < place.x < 30 and 0 < place.y < 30) {
+  for point in outline.map(point_of).filter(point => 0 < point.x < 30 and 0 < point.y < 30) {
     // Enlarged eight times, it strays by less than one dot.
-    expect ((place - vec2(15.0, 15.0)).dot(normal).abs() - 3).abs() < 0.125
+    expect ((point - vec2(15.0, 15.0)).dot(normal).abs() - 3).abs() < 0.125
   }
 }

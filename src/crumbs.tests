@@ -1,9 +1,9 @@
 import random
 import ./contours
 import ./geometry { Vertex }
-import ./plain_crumbs { Flags }
-import ./polygons { center_of, distance_to, place_of, winding }
-import ./sketches { sketched_exposure, sketched_ground }
+import ./testing/plain_crumbs { Flags }
+import ./testing/polygons { center_of, distance_to, point_of, winding }
+import ./testing/sketches { sketched_exposure, sketched_ground }
 
 // In the rows, 5 to 9 are inked, # is blocked throughout, and the rest is clear.
 fn sketched_ink(rows: [Str]) -> Ink { Ink.new(sketched_exposure(rows), 5) }
@@ -118,7 +118,7 @@ test "just the cleaned ink's centers are inside its outlines, and none is in dou
 ) {
   rows = random_rows(seed, 9, 9, [".", "3", "#"])
   ink = cleaned_ink(rows, limit)
-  traced = contours.outlines(ink, sketched_exposure(rows)).map(outline => outline.map(place_of))
+  traced = contours.outlines(ink, sketched_exposure(rows)).map(outline => outline.map(point_of))
   for y, row in flags_of(ink) {
     for x, is_inked in row {
       expect winding(traced, center_of(x, y)) == Int(is_inked)

@@ -1,4 +1,4 @@
-import ./sketches { sketched_ground }
+import ./testing/sketches { sketched_ground }
 
 const red = colors.rgb(255, 0, 0)
 const blue = colors.rgb(0, 0, 255)

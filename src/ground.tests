@@ -1,4 +1,4 @@
-import ./sketches { sketched_ground }
+import ./testing/sketches { sketched_ground }
 
 fn total(ground: Ground) -> Int { ground.scent.sum(row => row.sum(scent => Int(scent))) }
 

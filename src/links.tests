@@ -1,7 +1,7 @@
 import random
 import ./ground { footprint }
-import ./plain_links { shortest_chain }
-import ./sketches { sketched_ground }
+import ./testing/plain_links { shortest_chain }
+import ./testing/sketches { sketched_ground }
 
 // The nest covers the top left pixel and the two beside it.
 const corner = Disc { x: 0, y: 0, radius: 1 }
@@ -33,13 +33,13 @@ test "a strong trail that stops short of the nest links nothing" {
   expect chain_sizes(["..999"]) == [none]
 }
 
-type Place = Int where 0 <= it < 9
+type Offset = Int where 0 <= it < 9
 type Radius = Int where 1 <= it <= 2
 
 test "on any ground, the chain is as short as a plain search's" (
   seed: u16,
-  x: Place,
-  y: Place,
+  x: Offset,
+  y: Offset,
   radius: Radius,
 ) {
   var rng = random.new(seed)

@@ -6,12 +6,12 @@ import ./exposure { Exposure, Film }
 import ./findings { survey }
 import ./ground { Ground, footprint }
 import ./guides
-import ./plain_crumbs { Flags }
-import ./polygons { center_of, place_of, winding }
-import ./prints { Print }
 import ./report
 import ./scene { Span }
-import ./sheets { Element }
+import ./testing/plain_crumbs { Flags }
+import ./testing/polygons { center_of, point_of, winding }
+import ./testing/ppm_reader { Ppm }
+import ./testing/svg_reader { Element }
 
 // Runs a test's commands on a machine where the file "scene" has this text.
 fn with_scene(text: Str, commands: fn()) {
@@ -208,8 +208,8 @@ test "an old route and a new one have their own periods' colors" with scenarios 
   })
 }
 
-fn saved(name: Str) -> Print {
-  Print.read(read_file_bytes("out/{name}.ppm") else panic("{name} wasn't saved"))
+fn saved(name: Str) -> Ppm {
+  Ppm.read(read_file_bytes("out/{name}.ppm") else panic("{name} wasn't saved"))
 }
 
 test "a route shows in its period's picture even if it's gone by the end" with scenarios {
@@ -244,8 +244,8 @@ test "a puddle shows in its own period's picture and in the last, and in no othe
       ("period-3", [false, false, true, false]),
       ("all", [true, true, true, false]),
     )
-    print = saved(name)
-    expect [10, 20, 30, 40].map(x => print.at(x, 5).b > print.at(x, 5).r) == expected
+    image = saved(name)
+    expect [10, 20, 30, 40].map(x => image.at(x, 5).b > image.at(x, 5).r) == expected
   })
 }
 
@@ -291,12 +291,11 @@ test "each picture and report is of its own steps, however long the periods are"
       film.add(exposure, period.tint)
       whole.add(exposure, period.tint)
       reports.add(report.describe(colony, index + 1, period, survey(colony)))
-      expect saved("period-{index + 1}")
-        == Print.read(picture.ppm(colony, period.steps, film, zoom))
+      expect saved("period-{index + 1}") == Ppm.read(picture.ppm(colony, period.steps, film, zoom))
     }
 
     all_steps = Span { start: 0, end: 81 + second + third }
-    expect saved("all") == Print.read(picture.ppm(colony, all_steps, whole, zoom))
+    expect saved("all") == Ppm.read(picture.ppm(colony, all_steps, whole, zoom))
     expect outcome == CommandResult { stdout: reports }
   })
 }
@@ -567,7 +566,7 @@ test "a period's guides have just the puddles that stood at any of its steps" wi
     for index, puddles in standing {
       shapes = saved_svg().child("period-{index + 1}-guides").children
       expect shapes.map(shape => shape.points())
-        == puddles.map(puddle => outlines[puddle].map(place_of))
+        == puddles.map(puddle => outlines[puddle].map(point_of))
     }
   })
 }

@@ -2,8 +2,8 @@ import colors
 import ./exposure { Exposure }
 import ./geometry { Pixel }
 import ./ground { saturated }
-import ./prints { Dot, Print }
 import ./scene_file
+import ./testing/ppm_reader { Dot, Ppm }
 
 const still_life = """
   size 80 20
@@ -56,17 +56,17 @@ fn still_colony(lines: Str) -> Colony {
 fn last_step(colony: Colony) -> Span { Span { start: colony.step, end: colony.step + 1 } }
 
 // The picture of a film that saw just one pixel, soaked with scent.
-fn print_of_scent(colony: Colony, at: Pixel, tint: colors.Color, zoom: Zoom) -> Print {
+fn picture_of_scent(colony: Colony, at: Pixel, tint: colors.Color, zoom: Zoom) -> Ppm {
   var ground = copy colony.ground
   ground.lay(at, saturated)
   var exposure = Exposure.new(ground.size), film = Film.new(ground.size)
   exposure.glimpse(ground)
   film.add(exposure, tint)
-  Print.read(ppm(colony, last_step(colony), film, zoom))
+  Ppm.read(ppm(colony, last_step(colony), film, zoom))
 }
 
-fn print_without_trails(colony: Colony, zoom: Zoom) -> Print {
-  Print.read(ppm(colony, last_step(colony), Film.new(colony.scene.size), zoom))
+fn picture_without_trails(colony: Colony, zoom: Zoom) -> Ppm {
+  Ppm.read(ppm(colony, last_step(colony), Film.new(colony.scene.size), zoom))
 }
 
 // Whether the center of a row or column of the picture is less than a pixel of the grid from the
@@ -79,8 +79,8 @@ test "scent is painted just where it lay, at any zoom and out to the border" {
   zoom: Zoom = each(1, 2, 3, 4)
   (x, y) = each((9, 5), (23, 0), (0, 17), (23, 17))
   colony = still_colony("")
-  lit = print_of_scent(colony, Pixel { x, y }, colors.rgb(255, 255, 255), zoom)
-  bare = print_without_trails(colony, zoom)
+  lit = picture_of_scent(colony, Pixel { x, y }, colors.rgb(255, 255, 255), zoom)
+  bare = picture_without_trails(colony, zoom)
   expect (lit.width, lit.height) == (24 * zoom, 18 * zoom)
   for row in 0..lit.height {
     for column in 0..lit.width {
@@ -91,7 +91,7 @@ test "scent is painted just where it lay, at any zoom and out to the border" {
 }
 
 test "the strongest trail has its period's color, to within a hundredth" (r: u8, g: u8, b: u8) {
-  dot = print_of_scent(still_colony(""), Pixel { x: 9, y: 5 }, colors.rgb(r, g, b), zoom: 1)
+  dot = picture_of_scent(still_colony(""), Pixel { x: 9, y: 5 }, colors.rgb(r, g, b), zoom: 1)
     .at(9, 5)
   expect (dot.r - r).abs() <= 2 and (dot.g - g).abs() <= 2 and (dot.b - b).abs() <= 2
 }
@@ -99,8 +99,8 @@ test "the strongest trail has its period's color, to within a hundredth" (r: u8,
 test "a zoomed picture shows the same things in the same places" {
   colony = still_colony("stone 6 11 4\npuddle 18 11 4 from 0\npatch oak 13 3 3 5")
   trail = Pixel { x: 21, y: 2 }
-  small = print_of_scent(colony, trail, colors.rgb(255, 0, 0), zoom: 1)
-  large = print_of_scent(colony, trail, colors.rgb(255, 0, 0), zoom: 3)
+  small = picture_of_scent(colony, trail, colors.rgb(255, 0, 0), zoom: 1)
+  large = picture_of_scent(colony, trail, colors.rgb(255, 0, 0), zoom: 3)
   for (x, y) in [(6, 11), (8, 13), (18, 11), (16, 9), (21, 2), (22, 2), (12, 17), (23, 17)] {
     expect large.at(3 * x + 1, 3 * y + 1) == small.at(x, y)
   }
@@ -123,10 +123,11 @@ test "a stone or a puddle is painted on all the ground that it blocks, and at mo
 ) {
   zoom: Zoom = each(1, 2, 3)
   colony = still_colony(each("stone {x} {y} {radius}", "puddle {x} {y} {radius} from 0"))
-  (print, bare) = (print_without_trails(colony, zoom), print_without_trails(still_colony(""), zoom))
-  for row in 0..print.height {
-    for column in 0..print.width {
-      is_painted = print.at(column, row) != bare.at(column, row)
+  (image, bare) =
+    (picture_without_trails(colony, zoom), picture_without_trails(still_colony(""), zoom))
+  for row in 0..image.height {
+    for column in 0..image.width {
+      is_painted = image.at(column, row) != bare.at(column, row)
       is_central = 2 * (column % zoom) + 1 == zoom and 2 * (row % zoom) + 1 == zoom
       if is_central and colony.ground.blocked[row / zoom][column / zoom] { expect is_painted }
       blocked = blocked_around(colony, column / zoom, row / zoom)
@@ -136,10 +137,10 @@ test "a stone or a puddle is painted on all the ground that it blocks, and at mo
 }
 
 // The sum of the green in the columns `left..right`.
-fn green_in(print: Print, left: Int, right: Int) -> Int {
+fn green_in(image: Ppm, left: Int, right: Int) -> Int {
   var green = 0
-  for y in 0..print.height {
-    for x in left..right { green += print.at(x, y).g }
+  for y in 0..image.height {
+    for x in left..right { green += image.at(x, y).g }
   }
 
   green
@@ -161,9 +162,9 @@ test "each patch is cut back as its own pieces are taken" {
   for pieces_left in [100, 50, 0] {
     colony.advance()
     while colony.harvest.at_patch[1] > pieces_left and colony.step < 2000 { colony.advance() }
-    print = print_without_trails(colony, zoom: 1)
-    oak.push(green_in(print, 0, 20))
-    ash.push(green_in(print, 90, 110))
+    image = picture_without_trails(colony, zoom: 1)
+    oak.push(green_in(image, 0, 20))
+    ash.push(green_in(image, 90, 110))
   }
 
   expect oak[0] == oak[1] == oak[2] and ash[0] > ash[1] > ash[2]
@@ -186,7 +187,8 @@ test "water shows on whatever it floods, and leaves what's dry alone" (
 ) {
   zoom: Zoom = each(1, 2, 3)
   colony = crowded_colony("puddle {x + 3} {y} {radius} from 0")
-  (wet, dry) = (print_without_trails(colony, zoom), print_without_trails(crowded_colony(""), zoom))
+  (wet, dry) =
+    (picture_without_trails(colony, zoom), picture_without_trails(crowded_colony(""), zoom))
   for row in 0..wet.height {
     for column in 0..wet.width {
       (dot, dry_dot) = (wet.at(column, row), dry.at(column, row))
@@ -205,7 +207,7 @@ test "water shows on whatever it floods, and leaves what's dry alone" (
 const deluge = "puddle 12 9 40 from 0"
 
 test "the nest and the leaves can be made out through any number of puddles" {
-  wet = print_without_trails(crowded_colony("{deluge}\n".repeat(each(1, 9))), zoom: 1)
+  wet = picture_without_trails(crowded_colony("{deluge}\n".repeat(each(1, 9))), zoom: 1)
   (water, hole, mound, leaf) = (wet.at(0, 0), wet.at(8, 9), wet.at(3, 7), wet.at(21, 9))
   expect mound.r > hole.r + 30 and mound.r > water.r + 30
   expect leaf.g > water.g + 30 and leaf.g - leaf.r > mound.g - mound.r + 20
@@ -215,7 +217,7 @@ test "water that stood for part of an exposure is fainter on the nest and the le
   (x, y) = each((3, 7), (21, 9))
   blueness = ["", "{deluge} to 1", "{deluge} to 3", deluge].map(line => {
     colony = crowded_colony(line)
-    Print.read(ppm(colony, colony.scene.all_steps(), Film.new(colony.scene.size), zoom: 1))
+    Ppm.read(ppm(colony, colony.scene.all_steps(), Film.new(colony.scene.size), zoom: 1))
       .at(x, y)
       .blueness()
   })
@@ -232,8 +234,8 @@ test "a flood neither hides an earlier trail, nor shows one that's under the nes
 
   colony = crowded_colony(deluge)
   (lit, bare) = (
-    Print.read(ppm(colony, last_step(colony), film, zoom: 1)),
-    print_without_trails(colony, zoom: 1),
+    Ppm.read(ppm(colony, last_step(colony), film, zoom: 1)),
+    picture_without_trails(colony, zoom: 1),
   )
   expect lit.at(0, 0).r > 250 and lit.at(0, 0).b < 10
   expect lit.at(3, 7) == bare.at(3, 7) and lit.at(15, 9) == bare.at(15, 9)
@@ -241,8 +243,8 @@ test "a flood neither hides an earlier trail, nor shows one that's under the nes
 
 test "a stone stays above the water, on the nest and the leaves too" {
   stone = "stone 14 9 3"
-  dry = print_without_trails(crowded_colony(stone), zoom: 1)
-  wet = print_without_trails(crowded_colony("{stone}\n{deluge}"), zoom: 1)
+  dry = picture_without_trails(crowded_colony(stone), zoom: 1)
+  wet = picture_without_trails(crowded_colony("{stone}\n{deluge}"), zoom: 1)
   for x in 12..=16 { expect wet.at(x, 9) == dry.at(x, 9) }
 }
 
@@ -262,11 +264,11 @@ test "a huge puddle or stone has a smooth edge, on the ground and in the picture
   line = each("puddle 20000 50000 46751 from 0", "stone 20000 50000 46751")
   text = "size 900 120\nants 0\nnest 5 5 3\nperiod day 1"
   colony = finished_colony("{text}\n{line}")
-  print = print_without_trails(colony, zoom: 1)
-  soil = print_without_trails(finished_colony(text), zoom: 1)
+  image = picture_without_trails(colony, zoom: 1)
+  soil = picture_without_trails(finished_colony(text), zoom: 1)
   blocked = colony.ground.blocked.map(row => row.count(is_blocked => is_blocked))
   painted = List.filled_by(120, y => {
-    List.filled_by(900, x => print.at(x, y) != soil.at(x, y)).count(is_painted => is_painted)
+    List.filled_by(900, x => image.at(x, y) != soil.at(x, y)).count(is_painted => is_painted)
   })
 
   expect 0 < blocked[0] < blocked[119] < 900
@@ -274,10 +276,10 @@ test "a huge puddle or stone has a smooth edge, on the ground and in the picture
 }
 
 // The picture of a whole scene that has just a nest and these puddles.
-fn print_of_water(puddles: [Text]) -> Print {
+fn picture_of_water(puddles: [Text]) -> Ppm {
   setting = "size 200 200\nants 0\nnest 30 100 6\nperiod day 2000"
   colony = finished_colony("{setting}\n{puddles.join("\n")}")
-  Print.read(ppm(colony, colony.scene.all_steps(), Film.new(colony.scene.size), zoom: 1))
+  Ppm.read(ppm(colony, colony.scene.all_steps(), Film.new(colony.scene.size), zoom: 1))
 }
 
 fn stream(schedule: Str) -> List<Text> {
@@ -285,17 +287,17 @@ fn stream(schedule: Str) -> List<Text> {
 }
 
 test "a stream that dried is as faint as one puddle that did" {
-  expect print_of_water(stream("from 0 to 1000")).at(150, 195) == Dot { r: 21, g: 41, b: 63 }
+  expect picture_of_water(stream("from 0 to 1000")).at(150, 195) == Dot { r: 21, g: 41, b: 63 }
 }
 
 test "a puddle that keeps coming back is as faint as one that stood as long at a stretch" {
   spells = List.filled_by(20, index => "puddle 150 100 25 from {100 * index} to {100 * index + 10}")
-  expect print_of_water(spells).at(150, 100) == Dot { r: 27, g: 31, b: 43 }
+  expect picture_of_water(spells).at(150, 100) == Dot { r: 27, g: 31, b: 43 }
 }
 
 test "a stream is deep all along its middle" {
-  print = print_of_water(stream("from 0"))
-  for y in 0..200 { expect print.at(150, y) == Dot { r: 18, g: 48, b: 74 } }
+  image = picture_of_water(stream("from 0"))
+  for y in 0..200 { expect image.at(150, y) == Dot { r: 18, g: 48, b: 74 } }
 }
 
 type Step = Int where 0 <= it < 8
@@ -316,9 +318,9 @@ fn showery_scene(showers: [Shower]) -> Text {
 }
 
 // The picture of steps 2 to 6, so that water may stand before it, during it and after it.
-fn print_of_showers(showers: [Shower], zoom: Zoom = 1) -> Print {
+fn picture_of_showers(showers: [Shower], zoom: Zoom = 1) -> Ppm {
   colony = finished_colony(showery_scene(showers))
-  Print.read(ppm(colony, Span { start: 2, end: 7 }, Film.new(colony.scene.size), zoom))
+  Ppm.read(ppm(colony, Span { start: 2, end: 7 }, Film.new(colony.scene.size), zoom))
 }
 
 // For how many of those steps each pixel blocked the ants.
@@ -336,9 +338,9 @@ fn wet_steps(showers: [Shower]) -> List<List<Int>> {
 }
 
 // The pictures of this puddle alone, if it stood for none of those steps, for one, and so on.
-fn lone_prints(shower: Shower) -> List<Print> {
+fn lone_pictures(shower: Shower) -> List<Ppm> {
   List.filled_by(6, lasts => {
-    print_of_showers(if lasts == 0 { [] } else { [Shower { ..shower, appears: 2, lasts }] })
+    picture_of_showers(if lasts == 0 { [] } else { [Shower { ..shower, appears: 2, lasts }] })
   })
 }
 
@@ -349,9 +351,9 @@ fn Dot.is_like(self, other: Dot) -> Bool {
 test "a spot looks as it would if its deepest puddle alone stood for all of its wet steps" (
   showers: [Shower; 4],
 ) {
-  print = print_of_showers(showers)
+  image = picture_of_showers(showers)
   seen = showers.filter(shower => shower.appears < 7 and shower.appears + shower.lasts > 2)
-  (alone, dry) = (seen.map(lone_prints), print_of_showers([]))
+  (alone, dry) = (seen.map(lone_pictures), picture_of_showers([]))
   for y, row in wet_steps(showers) {
     for x, steps in row {
       depths = seen.map(shower => Shape.of(shower.area()).depth(Pixel { x, y }.point()))
@@ -362,7 +364,7 @@ test "a spot looks as it would if its deepest puddle alone stood for all of its 
         .filled_by(seen.size, at => (depths[at], F32(seen[at].area().radius)))
         .find_max_by(((depth, radius)) => (depth / radius, radius))
       expected = if deepest is some(at) { alone[at][steps] } else { dry }
-      expect print.at(x, y).is_like(expected.at(x, y))
+      expect image.at(x, y).is_like(expected.at(x, y))
     }
   }
 }
@@ -374,7 +376,7 @@ fn Shower.split(self) -> List<Shower> {
   })
 }
 
-fn Print.is_like(self, other: Print) -> Bool {
+fn Ppm.is_like(self, other: Ppm) -> Bool {
   every at, dot in @dots { dot.is_like(other.dots[at]) }
 }
 
@@ -388,5 +390,5 @@ test "reordering puddle lines, repeating them or splitting their schedules chang
     showers.flat_map(shower => [shower, shower]),
     showers.flat_map(shower => shower.split()),
   )
-  expect print_of_showers(rewritten, zoom).is_like(print_of_showers(showers, zoom))
+  expect picture_of_showers(rewritten, zoom).is_like(picture_of_showers(showers, zoom))
 }

@@ -1,7 +1,7 @@
 import ./findings { survey }
 import ./ground { footprint }
-import ./plain_links { shortest_chain }
 import ./scene_file
+import ./testing/plain_links { shortest_chain }
 
 // The report after each period of the scene.
 fn reports_of(text: Str) -> List<Text> {

@@ -1,14 +1,14 @@
 // Reads a PPM file back, so that a test can look at its pixels.
 pub data Dot { r: Int, g: Int, b: Int }
-pub data Print { width: Int, height: Int, dots: List<Dot> }
+pub data Ppm { width: Int, height: Int, dots: List<Dot> }
 
-pub fn Print.read(file: [u8]) -> Print {
+pub fn Ppm.read(file: [u8]) -> Ppm {
   (size_line, rest) = (file.strip_prefix("P6\n") else panic("it isn't a PPM file")).cut('\n')
   [width, height] = size_line.words().filter_map(word => word.to_int()) else panic("it has no size")
   bytes = rest?.strip_prefix("255\n") else panic("its levels don't go up to 255")
   if bytes.size != 3 * width * height { panic("it has the wrong number of pixels") }
   dots = bytes.chunks(3).map(dot => Dot { r: dot[0], g: dot[1], b: dot[2] })
-  Print { width, height, dots }
+  Ppm { width, height, dots }
 }
 
-pub fn Print.at(self, x: Int, y: Int) -> Dot { @dots[y * @width + x] }
+pub fn Ppm.at(self, x: Int, y: Int) -> Dot { @dots[y * @width + x] }

@@ -1,5 +1,5 @@
 // A slow, plain search for chains, which shares no code with links.stet.
-import ./geometry { Disc }
+import ../geometry { Disc }
 
 fn is_inside(disc: Disc, x: Int, y: Int) -> Bool {
   (x - disc.x).pow(2) + (y - disc.y).pow(2) <= disc.radius.pow(2)

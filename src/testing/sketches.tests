@@ -1,7 +1,7 @@
 // Builds a ground for a test from a drawing.
-import ./exposure { Exposure }
-import ./geometry { Extent, Pixel }
-import ./ground { Ground, footprint }
+import ../exposure { Exposure }
+import ../geometry { Extent, Pixel }
+import ../ground { Ground, footprint }
 
 // In the rows, # is blocked, a digit is that many footprints of scent, and the rest is bare.
 pub fn sketched_ground(rows: [Str]) -> Ground {

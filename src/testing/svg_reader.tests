@@ -1,6 +1,6 @@
 // Reads an SVG file back, so that a test can look at its shapes. It panics at broken markup.
 import vectors { vec2 }
-import ./polygons { Place }
+import ./polygons { Point }
 
 // `text` is as it's written in the file, with its escapes.
 pub data Element { name: Text, attributes: Map<Text, Text>, text: Text, children: List<Element> }
@@ -48,15 +48,15 @@ pub fn Element.child(self, id: Str) -> Element {
 pub fn Element.title(self) -> Text? { @children.first_where(child => child.name == "title")?.text }
 
 // A path's closed outlines.
-pub fn Element.outlines(self) -> List<List<Place>> {
+pub fn Element.outlines(self) -> List<List<Point>> {
   @get("d").lines().map(line => {
-    places(line.strip_prefix("M")?.strip_suffix("Z") else panic("an outline isn't closed"))
+    points_in(line.strip_prefix("M")?.strip_suffix("Z") else panic("an outline isn't closed"))
   })
 }
 
-pub fn Element.points(self) -> List<Place> { places(@get("points")) }
+pub fn Element.points(self) -> List<Point> { points_in(@get("points")) }
 
-fn places(list: Str) -> List<Place> {
+fn points_in(list: Str) -> List<Point> {
   list.words().map(word => {
     [some(x), some(y)] = word.split(',').map(part => part.to_float()) else panic("it's no point")
     vec2(x, y)
