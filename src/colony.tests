@@ -1,6 +1,4 @@
-import ./scene_file
-
-fn colony_in(lines: Str) -> Colony { Colony.new(scene_file.parse("period all 1\n{lines}")) }
+import ./testing/colonies { colony_in }
 
 fn Colony.run(edit self, steps: Int) {
   for _ in 0..steps { @advance() }

@@ -1,9 +1,22 @@
-import ./blockage { Blockage }
-import ./scene_file
+import ./colony { Colony }
+import ./testing/colonies { colony_in }
 
-const meadow = "size 200 20\nnest 10 10 3\npatch oak 150 10 5 9\nstone 162 10 2\nperiod all 1\n"
+const meadow = "size 200 20\nants 0\nnest 10 10 3\npatch oak 150 10 5 9\nstone 162 10 2\n"
 
-// What an ant at this x decides in step 100.
+// What an ant with no load knows at this x of the middle row, in step 100.
+fn situation_in(colony: Colony, x: Int) -> Situation {
+  Situation {
+    scene: colony.scene,
+    ground: colony.ground,
+    step: 100,
+    at: Pixel { x, y: 10 },
+    load: none,
+    pieces_left: colony.harvest.at_patch,
+    has_met_dead_end: false,
+  }
+}
+
+// What an ant at this x of the meadow decides.
 fn decide(
   errand: Errand,
   x: Int,
@@ -13,11 +26,9 @@ fn decide(
   has_met_dead_end: Bool = false,
 ) -> Errand? {
   var rng = random.new(seed), current = copy errand
-  scene = scene_file.parse(meadow)
-  ground = Ground.new(scene.size, Blockage.at(scene, 100).mask())
+  colony = colony_in(meadow)
   pieces_left: List<Count> = [left]
-  at = Pixel { x, y: 10 }
-  now = Situation { scene, ground, step: 100, at, load, pieces_left, has_met_dead_end }
+  now = Situation { ..situation_in(colony, x), load, pieces_left, has_met_dead_end }
   current.look_around(now)
   current.next(now, edit rng)
 }
@@ -32,20 +43,9 @@ fn scouting_to(x: Int, taste: u64 = 0) -> Errand {
 // which it goes for a patch, and which patch that is.
 fn first_fetch(line: Str, spot: Int, taste: u64) -> (Int, Size)? {
   var rng = random.new(0), errand = scouting_to(spot, taste)
-  scene = scene_file.parse(meadow + line)
-  ground = Ground.new(scene.size, Blockage.at(scene, 100).mask())
-  pieces_left = scene.patches.map(patch => patch.pieces)
+  colony = colony_in(meadow + line)
   for x in 10..=spot {
-    now = Situation {
-      scene,
-      ground,
-      step: 100,
-      at: Pixel { x, y: 10 },
-      load: none,
-      pieces_left,
-      has_met_dead_end: false,
-    }
-
+    now = situation_in(colony, x)
     errand.look_around(now)
     if errand.next(now, edit rng) is some(:fetching(patch, _)) { return (x, patch) }
   }

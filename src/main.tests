@@ -10,7 +10,7 @@ import ./report
 import ./scene { Span }
 import ./testing/plain_crumbs { Flags }
 import ./testing/polygons { center_of, point_of, winding }
-import ./testing/ppm_reader { Ppm }
+import ./testing/ppm_reader { Dot, Ppm }
 import ./testing/svg_reader { Element }
 
 // Runs a test's commands on a machine where the file "scene" has this text.
@@ -94,8 +94,8 @@ test "saves a picture of each period, and one of them all" with scenarios {
   with_scene(quiet_scene, () => {
     expect run_command("scene book/page").exit_code == 0
     for name in ["period-1", "period-2", "all"] {
-      file = read_file_bytes("book/page/{name}.ppm") else panic("{name} wasn't saved")
-      expect file.strip_prefix("P6\n8 6\n255\n")?.size == 3 * 8 * 6
+      image = saved(name, folder: "book/page")
+      expect (image.width, image.height) == (8, 6)
     }
   })
 }
@@ -131,8 +131,8 @@ test "a run replaces its own pictures, and leaves an earlier run's others" with 
 test "--zoom enlarges the pictures, and leaves the report alone" with scenarios {
   with_scene(quiet_scene, () => {
     expect run_command("scene big --zoom 3") == run_command("scene small")
-    file = read_file_bytes("big/all.ppm") else panic("it wasn't saved")
-    expect file.strip_prefix("P6\n24 18\n255\n")?.size == 3 * 24 * 18
+    image = saved("all", folder: "big")
+    expect (image.width, image.height) == (24, 18)
     expect run_command("scene big --zoom 0").exit_code == 2
   })
 }
@@ -168,14 +168,14 @@ test "a mistake in the scene is reported before a picture that's too large" with
 
 // How many pixels in these columns of a picture that's 80 by 20 are plainly red, and plainly blue.
 fn red_and_blue(name: Str, left: Int, right: Int) -> (Int, Int) {
-  file = read_file_bytes("out/{name}.ppm") else panic("{name} wasn't saved")
-  pixels = file.strip_prefix("P6\n80 20\n255\n") else panic("{name} has the wrong header")
+  image = saved(name)
+  expect (image.width, image.height) == (80, 20)
   var red = 0, blue = 0
-  for index in 0..80 * 20 {
-    [r, g, b] = pixels[3 * index..3 * index + 3] else panic("a pixel has three bytes")
-    if left <= index % 80 < right and g < 40 {
-      red += Int(r > 120 and b < 80)
-      blue += Int(b > 120 and r < 80)
+  for y in 0..image.height {
+    for x in left..right {
+      Dot { r, g, b } = image.at(x, y)
+      red += Int(r > 120 and g < 40 and b < 80)
+      blue += Int(b > 120 and g < 40 and r < 80)
     }
   }
 
@@ -208,8 +208,8 @@ test "an old route and a new one have their own periods' colors" with scenarios 
   })
 }
 
-fn saved(name: Str) -> Ppm {
-  Ppm.read(read_file_bytes("out/{name}.ppm") else panic("{name} wasn't saved"))
+fn saved(name: Str, folder: Str = "out") -> Ppm {
+  Ppm.read(read_file_bytes("{folder}/{name}.ppm") else panic("{name} wasn't saved"))
 }
 
 test "a route shows in its period's picture even if it's gone by the end" with scenarios {
@@ -383,11 +383,10 @@ test "just the pixels whose mean scent reaches a tone are inked and counted" (
         if step % 8 == period.steps.count() % 8 { glimpses.push(colony.ground) }
       }
 
-      group = saved_svg().child("period-{index + 1}")
+      svg = saved_svg()
       var counts = List<Text>()
       for tone in scene.tones {
-        id = "period-{index + 1}-tone-{tone}"
-        ink = if group.ids().has(id) { group.child(id).outlines() } else { [] }
+        ink = svg.ink(index + 1, tone)
         var inked = 0
         for y in 0..12 {
           for x in 0..24 {
@@ -739,8 +738,7 @@ test "despeckle 0 changes no byte of trails.svg or the report" with scenarios {
 
 // Which pixels of `sparse_trail` have their centers inside a tone's path.
 fn inked_in(svg: Element, number: Int, tone: Int) -> Flags {
-  (group, id) = (svg.child("period-{number}"), "period-{number}-tone-{tone}")
-  ink = if group.ids().has(id) { group.child(id).outlines() } else { [] }
+  ink = svg.ink(number, tone)
   List.filled_by(16, y => List.filled_by(30, x => winding(ink, center_of(x, y)) != 0))
 }
 

@@ -1,8 +1,7 @@
 import colors
-import ./exposure { Exposure }
 import ./geometry { Pixel }
-import ./ground { saturated }
-import ./scene_file
+import ./testing/colonies { colony_in }
+import ./testing/paintings { blocked_around, film_of_scent, is_central, picture_of }
 import ./testing/ppm_reader { Dot, Ppm }
 
 const still_life = """
@@ -12,62 +11,33 @@ const still_life = """
   patch oak 30 10 8 5
   stone 50 10 6
   puddle 70 10 6 from 2 to 4
-  period all 6
   """
 
-// The red, green and blue of a pixel in the middle row, in a picture of the steps `start..end`.
-fn color_at(x: Int, start: Int, end: Int, text: Str = still_life) -> (Int, Int, Int) {
-  var colony = Colony.new(scene_file.parse(text))
-  for _ in 0..end { colony.advance() }
-  file = ppm(colony, Span { start, end }, Film.new(colony.scene.size), zoom: 1)
-  pixels = file.strip_prefix("P6\n80 20\n255\n") else panic("the header is wrong")
-  at = 3 * (10 * 80 + x)
-  (pixels[at], pixels[at + 1], pixels[at + 2])
-}
-
 test "the nest is brown, leaves are green and a stone is gray" {
-  nest = color_at(6, 0, 1)
-  expect nest.0 > 120 and nest.0 > nest.1 > nest.2
-  leaf = color_at(34, 0, 1)
-  expect leaf.1 > 90 and leaf.1 > leaf.0 and leaf.1 > leaf.2
-  stone = color_at(50, 0, 1)
-  expect stone.2 > 80 and stone.0 - stone.2 < 20
+  image = picture_of(colony_in(still_life, steps: 1))
+  expect (image.width, image.height) == (80, 20)
+  (nest, leaf, stone) = (image.at(6, 10), image.at(34, 10), image.at(50, 10))
+  expect nest.r > 120 and nest.r > nest.g > nest.b
+  expect leaf.g > 90 and leaf.g > leaf.r and leaf.g > leaf.b
+  expect stone.b > 80 and stone.r - stone.b < 20
 }
 
 test "a puddle only shows in pictures of when it stood, and is fainter if it came and went" {
-  dry = color_at(70, 0, 2)
-  expect color_at(70, 4, 6) == dry
-  expect dry.2 < color_at(70, 0, 6).2 < color_at(70, 2, 4).2
+  [before, after, whole, during] = [(0, 2), (4, 6), (0, 6), (2, 4)].map(((start, end)) => {
+    picture_of(colony_in(still_life, steps: end), start: start).at(70, 10)
+  }) else panic("there are four")
+
+  expect after == before and before.b < whole.b < during.b
 }
 
 test "a bare patch has lost its green" {
-  bare = still_life.replace("8 5", "8 0")
-  green = [25, 26, 34, 35].map(x => color_at(x, 0, 1).1 - color_at(x, 0, 1, bare).1)
-  expect green.sum() > 100
+  full = picture_of(colony_in(still_life, steps: 1))
+  bare = picture_of(colony_in(still_life.replace("8 5", "8 0"), steps: 1))
+  expect [25, 26, 34, 35].sum(x => full.at(x, 10).g - bare.at(x, 10).g) > 100
 }
 
-// The colony after one step in a scene with no ants, whose nest is in the top left corner.
-fn still_colony(lines: Str) -> Colony {
-  var colony = Colony.new(scene_file.parse("size 24 18\nants 0\nnest 0 0 1\nperiod all 1\n{lines}"))
-  colony.advance()
-  colony
-}
-
-fn last_step(colony: Colony) -> Span { Span { start: colony.step, end: colony.step + 1 } }
-
-// The picture of a film that saw just one pixel, soaked with scent.
-fn picture_of_scent(colony: Colony, at: Pixel, tint: colors.Color, zoom: Zoom) -> Ppm {
-  var ground = copy colony.ground
-  ground.lay(at, saturated)
-  var exposure = Exposure.new(ground.size), film = Film.new(ground.size)
-  exposure.glimpse(ground)
-  film.add(exposure, tint)
-  Ppm.read(ppm(colony, last_step(colony), film, zoom))
-}
-
-fn picture_without_trails(colony: Colony, zoom: Zoom) -> Ppm {
-  Ppm.read(ppm(colony, last_step(colony), Film.new(colony.scene.size), zoom))
-}
+// Its nest is in the top left corner.
+const clearing = "size 24 18\nants 0\nnest 0 0 1\n"
 
 // Whether the center of a row or column of the picture is less than a pixel of the grid from the
 // center of one of the grid's.
@@ -78,9 +48,9 @@ fn is_beside(in_picture: Int, on_grid: Int, zoom: Int) -> Bool {
 test "scent is painted just where it lay, at any zoom and out to the border" {
   zoom: Zoom = each(1, 2, 3, 4)
   (x, y) = each((9, 5), (23, 0), (0, 17), (23, 17))
-  colony = still_colony("")
-  lit = picture_of_scent(colony, Pixel { x, y }, colors.rgb(255, 255, 255), zoom)
-  bare = picture_without_trails(colony, zoom)
+  colony = colony_in(clearing, steps: 1)
+  film = film_of_scent(colony, [Pixel { x, y }], colors.rgb(255, 255, 255))
+  (lit, bare) = (picture_of(colony, zoom, film: film), picture_of(colony, zoom))
   expect (lit.width, lit.height) == (24 * zoom, 18 * zoom)
   for row in 0..lit.height {
     for column in 0..lit.width {
@@ -91,16 +61,16 @@ test "scent is painted just where it lay, at any zoom and out to the border" {
 }
 
 test "the strongest trail has its period's color, to within a hundredth" (r: u8, g: u8, b: u8) {
-  dot = picture_of_scent(still_colony(""), Pixel { x: 9, y: 5 }, colors.rgb(r, g, b), zoom: 1)
-    .at(9, 5)
+  colony = colony_in(clearing, steps: 1)
+  film = film_of_scent(colony, [Pixel { x: 9, y: 5 }], colors.rgb(r, g, b))
+  dot = picture_of(colony, film: film).at(9, 5)
   expect (dot.r - r).abs() <= 2 and (dot.g - g).abs() <= 2 and (dot.b - b).abs() <= 2
 }
 
 test "a zoomed picture shows the same things in the same places" {
-  colony = still_colony("stone 6 11 4\npuddle 18 11 4 from 0\npatch oak 13 3 3 5")
-  trail = Pixel { x: 21, y: 2 }
-  small = picture_of_scent(colony, trail, colors.rgb(255, 0, 0), zoom: 1)
-  large = picture_of_scent(colony, trail, colors.rgb(255, 0, 0), zoom: 3)
+  colony = colony_in(clearing + "stone 6 11 4\npuddle 18 11 4 from 0\npatch oak 13 3 3 5", steps: 1)
+  film = film_of_scent(colony, [Pixel { x: 21, y: 2 }], colors.rgb(255, 0, 0))
+  (small, large) = (picture_of(colony, film: film), picture_of(colony, zoom: 3, film: film))
   for (x, y) in [(6, 11), (8, 13), (18, 11), (16, 9), (21, 2), (22, 2), (12, 17), (23, 17)] {
     expect large.at(3 * x + 1, 3 * y + 1) == small.at(x, y)
   }
@@ -110,26 +80,22 @@ type Column = Int where 10 <= it < 24
 type Row = Int where 0 <= it < 18
 type Radius = Int where 1 <= it <= 7
 
-// How many of this pixel and the eight around it are blocked.
-fn blocked_around(colony: Colony, x: Int, y: Int) -> Int {
-  rows = colony.ground.blocked[max(y - 1, 0)..].first_items(min(y, 1) + 2)
-  rows.sum(row => row[max(x - 1, 0)..].first_items(min(x, 1) + 2).count(is_blocked => is_blocked))
-}
-
 test "a stone or a puddle is painted on all the ground that it blocks, and at most a pixel more" (
   x: Column,
   y: Row,
   radius: Radius,
 ) {
   zoom: Zoom = each(1, 2, 3)
-  colony = still_colony(each("stone {x} {y} {radius}", "puddle {x} {y} {radius} from 0"))
-  (image, bare) =
-    (picture_without_trails(colony, zoom), picture_without_trails(still_colony(""), zoom))
+  line = each("stone {x} {y} {radius}", "puddle {x} {y} {radius} from 0")
+  colony = colony_in(clearing + line, steps: 1)
+  (image, bare) = (picture_of(colony, zoom), picture_of(colony_in(clearing, steps: 1), zoom))
   for row in 0..image.height {
     for column in 0..image.width {
       is_painted = image.at(column, row) != bare.at(column, row)
-      is_central = 2 * (column % zoom) + 1 == zoom and 2 * (row % zoom) + 1 == zoom
-      if is_central and colony.ground.blocked[row / zoom][column / zoom] { expect is_painted }
+      if is_central(column, row, zoom) and colony.ground.blocked[row / zoom][column / zoom] {
+        expect is_painted
+      }
+
       blocked = blocked_around(colony, column / zoom, row / zoom)
       if blocked == 0 or blocked == 9 { expect is_painted == (blocked == 9) }
     }
@@ -153,16 +119,15 @@ const two_patches = """
   nest 55 10 2
   patch oak 10 10 7 4000000000
   patch ash 100 10 7 100
-  period all 1
   """
 
 test "each patch is cut back as its own pieces are taken" {
-  var colony = Colony.new(scene_file.parse(two_patches))
+  var colony = colony_in(two_patches)
   var oak = List<Int>(), ash = List<Int>()
   for pieces_left in [100, 50, 0] {
     colony.advance()
     while colony.harvest.at_patch[1] > pieces_left and colony.step < 2000 { colony.advance() }
-    image = picture_without_trails(colony, zoom: 1)
+    image = picture_of(colony)
     oak.push(green_in(image, 0, 20))
     ash.push(green_in(image, 90, 110))
   }
@@ -170,13 +135,8 @@ test "each patch is cut back as its own pieces are taken" {
   expect oak[0] == oak[1] == oak[2] and ash[0] > ash[1] > ash[2]
 }
 
-// The colony after four steps in a scene whose nest and patch fill most of the picture.
-fn crowded_colony(lines: Str) -> Colony {
-  text = "size 24 18\nants 0\nnest 8 9 8\npatch oak 18 9 7 5\nperiod all 4\n{lines}"
-  var colony = Colony.new(scene_file.parse(text))
-  for _ in 0..4 { colony.advance() }
-  colony
-}
+// The nest and the patch fill most of the picture.
+const garden = "size 24 18\nants 0\nnest 8 9 8\npatch oak 18 9 7 5\n"
 
 fn Dot.blueness(self) -> Int { @b - @r }
 
@@ -186,14 +146,12 @@ test "water shows on whatever it floods, and leaves what's dry alone" (
   radius: Radius,
 ) {
   zoom: Zoom = each(1, 2, 3)
-  colony = crowded_colony("puddle {x + 3} {y} {radius} from 0")
-  (wet, dry) =
-    (picture_without_trails(colony, zoom), picture_without_trails(crowded_colony(""), zoom))
+  colony = colony_in(garden + "puddle {x + 3} {y} {radius} from 0", steps: 4)
+  (wet, dry) = (picture_of(colony, zoom), picture_of(colony_in(garden, steps: 4), zoom))
   for row in 0..wet.height {
     for column in 0..wet.width {
       (dot, dry_dot) = (wet.at(column, row), dry.at(column, row))
-      is_central = 2 * (column % zoom) + 1 == zoom and 2 * (row % zoom) + 1 == zoom
-      if is_central and colony.ground.blocked[row / zoom][column / zoom] {
+      if is_central(column, row, zoom) and colony.ground.blocked[row / zoom][column / zoom] {
         expect dot.blueness() > dry_dot.blueness() + 15
       }
 
@@ -207,7 +165,7 @@ test "water shows on whatever it floods, and leaves what's dry alone" (
 const deluge = "puddle 12 9 40 from 0"
 
 test "the nest and the leaves can be made out through any number of puddles" {
-  wet = picture_without_trails(crowded_colony("{deluge}\n".repeat(each(1, 9))), zoom: 1)
+  wet = picture_of(colony_in(garden + "{deluge}\n".repeat(each(1, 9)), steps: 4))
   (water, hole, mound, leaf) = (wet.at(0, 0), wet.at(8, 9), wet.at(3, 7), wet.at(21, 9))
   expect mound.r > hole.r + 30 and mound.r > water.r + 30
   expect leaf.g > water.g + 30 and leaf.g - leaf.r > mound.g - mound.r + 20
@@ -216,43 +174,26 @@ test "the nest and the leaves can be made out through any number of puddles" {
 test "water that stood for part of an exposure is fainter on the nest and the leaves" {
   (x, y) = each((3, 7), (21, 9))
   blueness = ["", "{deluge} to 1", "{deluge} to 3", deluge].map(line => {
-    colony = crowded_colony(line)
-    Ppm.read(ppm(colony, colony.scene.all_steps(), Film.new(colony.scene.size), zoom: 1))
-      .at(x, y)
-      .blueness()
+    picture_of(colony_in(garden + line, steps: 4)).at(x, y).blueness()
   })
 
   expect blueness[0] < blueness[1] < blueness[2] < blueness[3]
 }
 
 test "a flood neither hides an earlier trail, nor shows one that's under the nest or a leaf" {
-  var ground = copy crowded_colony("").ground
-  for (x, y) in [(0, 0), (3, 7), (15, 9)] { ground.lay(Pixel { x, y }, saturated) }
-  var exposure = Exposure.new(ground.size), film = Film.new(ground.size)
-  exposure.glimpse(ground)
-  film.add(exposure, colors.rgb(255, 0, 0))
-
-  colony = crowded_colony(deluge)
-  (lit, bare) = (
-    Ppm.read(ppm(colony, last_step(colony), film, zoom: 1)),
-    picture_without_trails(colony, zoom: 1),
-  )
+  trails = [Pixel { x: 0, y: 0 }, Pixel { x: 3, y: 7 }, Pixel { x: 15, y: 9 }]
+  film = film_of_scent(colony_in(garden), trails, colors.rgb(255, 0, 0))
+  colony = colony_in(garden + deluge, steps: 4)
+  (lit, bare) = (picture_of(colony, film: film), picture_of(colony))
   expect lit.at(0, 0).r > 250 and lit.at(0, 0).b < 10
   expect lit.at(3, 7) == bare.at(3, 7) and lit.at(15, 9) == bare.at(15, 9)
 }
 
 test "a stone stays above the water, on the nest and the leaves too" {
   stone = "stone 14 9 3"
-  dry = picture_without_trails(crowded_colony(stone), zoom: 1)
-  wet = picture_without_trails(crowded_colony("{stone}\n{deluge}"), zoom: 1)
+  dry = picture_of(colony_in(garden + stone, steps: 4))
+  wet = picture_of(colony_in(garden + "{stone}\n{deluge}", steps: 4))
   for x in 12..=16 { expect wet.at(x, 9) == dry.at(x, 9) }
-}
-
-// The colony as the scene's last period ends.
-fn finished_colony(text: Str) -> Colony {
-  var colony = Colony.new(scene_file.parse(text))
-  for _ in 0..colony.scene.all_steps().count() { colony.advance() }
-  colony
 }
 
 // Whether each row's edge is within a pixel or so of halfway between those above and below it.
@@ -262,10 +203,10 @@ fn is_smooth(edges: [Int]) -> Bool {
 
 test "a huge puddle or stone has a smooth edge, on the ground and in the picture" {
   line = each("puddle 20000 50000 46751 from 0", "stone 20000 50000 46751")
-  text = "size 900 120\nants 0\nnest 5 5 3\nperiod day 1"
-  colony = finished_colony("{text}\n{line}")
-  image = picture_without_trails(colony, zoom: 1)
-  soil = picture_without_trails(finished_colony(text), zoom: 1)
+  text = "size 900 120\nants 0\nnest 5 5 3"
+  colony = colony_in("{text}\n{line}", steps: 1)
+  image = picture_of(colony)
+  soil = picture_of(colony_in(text, steps: 1))
   blocked = colony.ground.blocked.map(row => row.count(is_blocked => is_blocked))
   painted = List.filled_by(120, y => {
     List.filled_by(900, x => image.at(x, y) != soil.at(x, y)).count(is_painted => is_painted)
@@ -275,11 +216,10 @@ test "a huge puddle or stone has a smooth edge, on the ground and in the picture
   expect is_smooth(blocked) and is_smooth(painted)
 }
 
-// The picture of a whole scene that has just a nest and these puddles.
+// The picture of 2000 steps in a scene that has just a nest and these puddles.
 fn picture_of_water(puddles: [Text]) -> Ppm {
-  setting = "size 200 200\nants 0\nnest 30 100 6\nperiod day 2000"
-  colony = finished_colony("{setting}\n{puddles.join("\n")}")
-  Ppm.read(ppm(colony, colony.scene.all_steps(), Film.new(colony.scene.size), zoom: 1))
+  setting = "size 200 200\nants 0\nnest 30 100 6"
+  picture_of(colony_in("{setting}\n{puddles.join("\n")}", steps: 2000))
 }
 
 fn stream(schedule: Str) -> List<Text> {
@@ -314,18 +254,17 @@ fn Shower.line(self) -> Text {
 
 fn showery_scene(showers: [Shower]) -> Text {
   lines = showers.map(shower => shower.line()).join("\n")
-  "size 24 18\nants 0\nnest 12 3 3\npatch oak 20 13 4 5\nperiod all 7\n{lines}"
+  "size 24 18\nants 0\nnest 12 3 3\npatch oak 20 13 4 5\n{lines}"
 }
 
 // The picture of steps 2 to 6, so that water may stand before it, during it and after it.
 fn picture_of_showers(showers: [Shower], zoom: Zoom = 1) -> Ppm {
-  colony = finished_colony(showery_scene(showers))
-  Ppm.read(ppm(colony, Span { start: 2, end: 7 }, Film.new(colony.scene.size), zoom))
+  picture_of(colony_in(showery_scene(showers), steps: 7), zoom, start: 2)
 }
 
 // For how many of those steps each pixel blocked the ants.
 fn wet_steps(showers: [Shower]) -> List<List<Int>> {
-  var colony = Colony.new(scene_file.parse(showery_scene(showers)))
+  var colony = colony_in(showery_scene(showers))
   var counts = List.filled(18, List.filled(24, 0))
   for step in 0..7 {
     colony.advance()

@@ -1,6 +1,7 @@
 import ./findings { survey }
 import ./ground { footprint }
 import ./scene_file
+import ./testing/colonies { colony_in }
 import ./testing/plain_links { shortest_chain }
 
 // The report after each period of the scene.
@@ -71,16 +72,14 @@ const grove = """
   patch ash 32 16 3 20
   patch elm 4 10 1 5
   stone 20 18 2
-  period all 1
   """
 
 test "each patch's line has its own name, link and counts" (seed: u16, strength: u8) {
-  scene = scene_file.parse("{grove}\nseed {seed}\nstrong {1 + strength % 12}")
-  var colony = Colony.new(scene)
+  var colony = colony_in("{grove}\nseed {seed}\nstrong {1 + strength % 12}")
   for step in 1..=400 {
     colony.advance()
     if step % 100 == 0 {
-      expect describe(colony, 1, scene.periods[0], survey(colony)).lines()[1..].join("\n")
+      expect describe(colony, 1, colony.scene.periods[0], survey(colony)).lines()[1..].join("\n")
         == plain_lines(colony).join("\n")
     }
   }

@@ -54,6 +54,12 @@ pub fn Element.outlines(self) -> List<List<Point>> {
   })
 }
 
+// The outlines of a period's ink in one tone. There are none if the file has no such path.
+pub fn Element.ink(self, number: Int, tone: Int) -> List<List<Point>> {
+  (group, id) = (@child("period-{number}"), "period-{number}-tone-{tone}")
+  if group.ids().has(id) { group.child(id).outlines() } else { [] }
+}
+
 pub fn Element.points(self) -> List<Point> { points_in(@get("points")) }
 
 fn points_in(list: Str) -> List<Point> {
