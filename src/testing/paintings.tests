@@ -8,6 +8,11 @@ import ../picture { Zoom }
 import ../scene { Span }
 import ./ppm_reader { Ppm }
 
+// For placing something at random in a picture of 24 by 18, clear of its top left corner.
+pub type Column = Int where 10 <= it < 24
+pub type Row = Int where 0 <= it < 18
+pub type Radius = Int where 1 <= it <= 7
+
 // The picture of the colony's steps from `start` on. Without a film, it has no trails.
 pub fn picture_of(colony: Colony, zoom: Zoom = 1, start: Int = 0, film: Film? = none) -> Ppm {
   steps = Span { start, end: colony.step + 1 }
