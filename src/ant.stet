@@ -42,10 +42,10 @@ const edge_search_steps = 40
 // it set out along has dried. So it also leaves an edge once it has turned this far, in radians.
 const edge_turn_limit: F32 = 2 * tau
 
-// How easy each pixel is to walk on, by row. Uneven soil makes trails wander like veins.
-pub type Soil = List<List<F32>>
+// How easy each pixel is to walk on, by row. Uneven footing makes trails wander like veins.
+pub type Footing = List<List<F32>>
 
-pub fn uneven_soil(size: Extent, edit rng: Rng) -> Soil {
+pub fn uneven_footing(size: Extent, edit rng: Rng) -> Footing {
   (across, down) = rng.float32_pair()
   corner = vec2(across, down) * 1000
   List.filled_by(
@@ -97,7 +97,7 @@ fn Ant.start_afresh(edit self, at: Pixel) {
 fn Ant.distance_to_goal(self, at: Pixel) -> F32 { (@goal - at.point()).length() }
 
 // Sniffs, turns, and returns the pixel that a step ahead would reach, which may be the same one.
-pub fn Ant.choose_step(edit self, at: Pixel, ground: Ground, soil: Soil) -> Pixel {
+pub fn Ant.choose_step(edit self, at: Pixel, ground: Ground, footing: Footing) -> Pixel {
   claim -1 <= result.x - at.x <= 1 and -1 <= result.y - at.y <= 1
 
   if @distance_to_goal(at) <= @closest - progress or @way.leads_nowhere() { @start_afresh(at) }
@@ -105,7 +105,7 @@ pub fn Ant.choose_step(edit self, at: Pixel, ground: Ground, soil: Soil) -> Pixe
   match @way {
     :free(steps) => {
       @way = :free(steps + 1)
-      @follow_scent(at, ground, soil)
+      @follow_scent(at, ground, footing)
     }
     :along_edge(steps, turned) => {
       @way = :along_edge(steps + 1, turned)
@@ -117,13 +117,14 @@ pub fn Ant.choose_step(edit self, at: Pixel, ground: Ground, soil: Soil) -> Pixe
   Pixel { x: at.x + crossing(reached.x), y: at.y + crossing(reached.y) }
 }
 
-fn Ant.follow_scent(edit self, at: Pixel, ground: Ground, soil: Soil) {
+fn Ant.follow_scent(edit self, at: Pixel, ground: Ground, footing: Footing) {
   to_goal = @goal - at.point()
   bearing = to_goal.normalize_or_zero()
   pull = goal_turn + last_steps_turn / (1 + to_goal.length_squared() / last_steps_area)
-  left = @sniff(at, rotate(@heading, vec2(feeler_angle.x, -feeler_angle.y)), bearing, ground, soil)
-  ahead = @sniff(at, @heading, bearing, ground, soil)
-  right = @sniff(at, rotate(@heading, feeler_angle), bearing, ground, soil)
+  left =
+    @sniff(at, rotate(@heading, vec2(feeler_angle.x, -feeler_angle.y)), bearing, ground, footing)
+  ahead = @sniff(at, @heading, bearing, ground, footing)
+  right = @sniff(at, rotate(@heading, feeler_angle), bearing, ground, footing)
   (first, second) = @rng.float32_pair()
 
   @turn(
@@ -162,14 +163,21 @@ pub fn Ant.bumped(edit self, at: Pixel, is_border: Bool) {
 }
 
 // How appealing the ground is at the tip of a feeler.
-fn Ant.sniff(self, at: Pixel, feeler: Vec2, bearing: Vec2, ground: Ground, soil: Soil) -> F32 {
+fn Ant.sniff(
+  self,
+  at: Pixel,
+  feeler: Vec2,
+  bearing: Vec2,
+  ground: Ground,
+  footing: Footing,
+) -> F32 {
   tip = pixel_at(at, @offset + feeler * feeler_length)
   usefulness = feeler.dot(bearing) + detour_tolerance
   if usefulness <= 0 or not ground.is_clear(at, tip) { return 0 }
 
   scent = F32(ground.scent_at(tip)) / F32(footprint)
   sensed = scent / (1 + scent / overwhelming)
-  (bare_appeal + @keenness * sensed) * soil[tip.y][tip.x] * usefulness
+  (bare_appeal + @keenness * sensed) * footing[tip.y][tip.x] * usefulness
 }
 
 fn Ant.turn(edit self, angle: F32) {

@@ -6,8 +6,8 @@ const start = Pixel { x: 0, y: 3 }
 fn heading_after_sniffing(rows: [Str], seed: u16) -> Vec2 {
   var ant = Ant.new(random.new(seed))
   ant.head_for(start, Pixel { x: 100, y: 3 })
-  level_soil = List.filled(7, List.filled(6, F32(1)))
-  _ = ant.choose_step(start, sketched_ground(rows), level_soil)
+  level_footing = List.filled(7, List.filled(6, F32(1)))
+  _ = ant.choose_step(start, sketched_ground(rows), level_footing)
   ant.heading
 }
 
@@ -23,15 +23,15 @@ test "an ant can't smell through a wall" (seed: u16) {
   expect heading_after_sniffing(scented, seed) == heading_after_sniffing(bare, seed)
 }
 
-test "an ant finds its way across bare, uneven soil, a pixel at a time" (seed: u16) {
+test "an ant finds its way across bare, uneven ground, a pixel at a time" (seed: u16) {
   ground = sketched_ground(List.filled(40, "........................................"))
   var rng = random.new(seed)
-  soil = uneven_soil(ground.size, edit rng)
+  footing = uneven_footing(ground.size, edit rng)
   var ant = Ant.new(rng), at = Pixel { x: 5, y: 5 }
   goal = Pixel { x: 30, y: 30 }
   ant.head_for(at, goal)
   for _ in 0..400 {
-    next = ant.choose_step(at, ground, soil)
+    next = ant.choose_step(at, ground, footing)
     expect (next.x - at.x).abs() <= 1 and (next.y - at.y).abs() <= 1
     if ground.is_clear(at, next) {
       ant.stepped()

@@ -1,12 +1,12 @@
 // The whole simulation, a step at a time.
 import random { Rng }
-import ./ant { Ant, Soil, uneven_soil }
+import ./ant { Ant, Footing, uneven_footing }
 import ./blockage { Blockage }
 import ./errand { Errand, Situation }
 import ./geometry { Pixel }
 import ./ground { Ground, footprint, lingering_scent, saturated, scent_beside }
 import ./harvest { Harvest, is_moved_by_ants, one_more_move }
-import ./obstacles { is_free, is_on_soil }
+import ./obstacles { is_free, is_off_stones }
 import ./scene { Scene }
 
 pub type Worker {
@@ -23,7 +23,7 @@ pub type Colony {
   pub readonly harvest: Harvest,
   pub readonly workers: List<Worker>,
   blockage: Blockage,  // which tells the ground where it floods and dries
-  soil: Soil,
+  footing: Footing,
 }
   claim @ground.size == @scene.size and @blockage.is_of(@scene, @step)
   claim @workers.size == @scene.ants and @harvest.loads.size == @scene.ants
@@ -31,7 +31,7 @@ pub type Colony {
   // The ground is blocked just where the scene has a stone, or a puddle that's scheduled for now.
   claim every pixel: Pixel { @ground.is_open(pixel) == is_free(@scene, @step, pixel) }
   // No ant is ever on a stone or outside the picture.
-  claim every worker in @workers { is_on_soil(@scene, worker.at) }
+  claim every worker in @workers { is_off_stones(@scene, worker.at) }
 
 pub spec fn is_adjacent(from: Pixel, to: Pixel) -> Bool {
   -1 <= to.x - from.x <= 1 and -1 <= to.y - from.y <= 1
@@ -61,7 +61,7 @@ pub spec fn footprints_on(pixel: Pixel, workers: [Worker], loads: [Size?]) -> In
 }
 
 pub fn Colony.new(scene: Scene) -> Colony {
-  proved require is_on_soil(scene, scene.nest.center())
+  proved require is_off_stones(scene, scene.nest.center())
   claim result.scene == scene and result.step == -1
   claim every worker in result.workers { worker.at == scene.nest.center() }
   claim every pixel: Pixel { result.ground.scent_at(pixel) == 0 }
@@ -76,7 +76,7 @@ pub fn Colony.new(scene: Scene) -> Colony {
     harvest: Harvest.new(scene.patches, scene.ants),
     workers: List.filled_by(scene.ants, index => Worker.new(scene, index)),
     blockage,
-    soil: uneven_soil(scene.size, edit rng),
+    footing: uneven_footing(scene.size, edit rng),
   }
 }
 
@@ -127,7 +127,7 @@ pub fn Colony.advance(edit self) {
   @step += 1
   flood_and_dry(edit @ground, edit @blockage, @scene, @step)
   @ground.spread_and_fade()
-  walk(edit @workers, @scene, @step, @ground, @soil, @harvest)
+  walk(edit @workers, @scene, @step, @ground, @footing, @harvest)
   handle_leaves(edit @harvest, @workers, @scene, @ground)
   lay_scent(edit @ground, @workers, @harvest)
 }
@@ -160,7 +160,7 @@ fn walk(
   scene: Scene,
   step: Int,
   ground: Ground,
-  soil: Soil,
+  footing: Footing,
   harvest: Harvest,
 ) {
   claim every index in 0..workers.size {
@@ -178,7 +178,7 @@ fn walk(
       has_met_dead_end: worker.ant.has_met_dead_end,
     })
 
-    if worker.is_active(ground) { worker.take_step(ground, soil) }
+    if worker.is_active(ground) { worker.take_step(ground, footing) }
   })
 }
 
@@ -195,10 +195,10 @@ fn Worker.think(edit self, now: Situation) {
   @ant.head_for(@at, @errand.goal(now.scene))
 }
 
-fn Worker.take_step(edit self, ground: Ground, soil: Soil) {
+fn Worker.take_step(edit self, ground: Ground, footing: Footing) {
   claim is_fair_move(ground, old @at, @at)
 
-  next = @ant.choose_step(@at, ground, soil)
+  next = @ant.choose_step(@at, ground, footing)
   if ground.is_clear(@at, next) {
     @at = next
     @ant.stepped()

@@ -5,11 +5,11 @@ import ./contours
 import ./exposure { Exposure }
 import ./findings { Finding }
 import ./geometry { Disc, Extent, Pixel, Vertex }
-import ./guides
 import ./ink { Ink }
 import ./picture { Zoom }
 import ./scene { Period, Scene }
 import ./schedule
+import ./shape_outline { lumpy_outline }
 
 // This shows on a light page and on a dark one.
 const guide_gray = colors.rgb(0x80, 0x80, 0x80)
@@ -88,9 +88,7 @@ fn circle(area: Disc, title: Html) -> Html {
   "<circle cx=\"{in_pixels(x)}\" cy=\"{in_pixels(y)}\" r=\"{area.radius}\">{title}</circle>\n"
 }
 
-fn obstacle(area: Disc) -> Html {
-  "<polygon points=\"{points(guides.lumpy_outline(area))}\"/>\n"
-}
+fn obstacle(area: Disc) -> Html { "<polygon points=\"{points(lumpy_outline(area))}\"/>\n" }
 
 fn chain_line(chain: [Pixel], name: Str) -> Html {
   var middles = chain.map(pixel => pixel.middle())

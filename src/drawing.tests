@@ -66,7 +66,7 @@ test "the guides have the nest, each patch by its name, and each stone" {
     == ["circle 0.5 0.5 1", "circle 3.5 0.5 2", "circle 2.5 0.5 7"]
   expect nest.title() is none and oak.title() == "oak" and elm.title() == "elm"
   expect stone.name == "polygon"
-  expect stone.points() == guides.lumpy_outline(Disc { x: -9, y: 4, radius: 3 }).map(point_of)
+  expect stone.points() == lumpy_outline(Disc { x: -9, y: 4, radius: 3 }).map(point_of)
 }
 
 test "guides are hidden and unfilled, and the ink is shown" {

@@ -19,6 +19,12 @@ const sight = 25
 // A patch is beside the nest if the gap between their circles is no more than this.
 const doorstep = 50
 
+// How long an ant allows before it turns back, for each pixel across and down to its goal. One that
+// knows of leaves allows for a long way around. README.md gives these and the next as rules.
+const scouting_steps_per_pixel = 2
+const fetching_steps_per_pixel = 4
+const spare_fetching_steps = 200
+
 // An ant that has met a dead end allows this many times as long to get where it's going. The way
 // along a wall is slow, and it may try the wrong end first. More would keep scouts from open ground
 // for longer if the wall has no gap.
@@ -97,14 +103,14 @@ pub fn Errand.next(self, now: Situation, edit rng: Rng) -> Errand? {
 
 fn scout(now: Situation, edit rng: Rng) -> Errand {
   spot = Pixel { x: rng.below(now.scene.size.width), y: rng.below(now.scene.size.height) }
-  deadline = Deadline { start: now.step, steps: 2 * rough_distance(now.at, spot) }
-  :scouting(spot, deadline, Choice { taste: rng.next() })
+  steps = scouting_steps_per_pixel * rough_distance(now.at, spot)
+  :scouting(spot, Deadline { start: now.step, steps }, Choice { taste: rng.next() })
 }
 
-// An ant that knows of leaves allows for a long way around.
 fn fetch(now: Situation, patch: Size) -> Errand {
   distance = rough_distance(now.at, now.scene.patches[patch].area.center())
-  :fetching(patch, Deadline { start: now.step, steps: 4 * distance + 200 })
+  steps = fetching_steps_per_pixel * distance + spare_fetching_steps
+  :fetching(patch, Deadline { start: now.step, steps })
 }
 
 // Whether a scout goes for this patch without walking on to its spot. It never does for one beside

@@ -78,6 +78,12 @@ test "an ant turns home with a piece, from a bare patch, at its spot, or when it
   expect decide(:fetching(0, by_step(100)), 60) == Errand.returning(none)
 }
 
+test "a scout allows two steps for each pixel, and an ant that makes for leaves four, plus 200" {
+  some(:scouting(spot, deadline, _)) = decide(:resting(100), 10) else panic("its time has come")
+  expect deadline == Deadline { start: 100, steps: 2 * ((spot.x - 10).abs() + (spot.y - 10).abs()) }
+  expect decide(scouting_to(190), 130) == Errand.fetching(0, Deadline { start: 100, steps: 280 })
+}
+
 test "an ant that has met a dead end goes on three times as long, and no longer" {
   (steps, has_met_dead_end, turns_back) =
     each((91, false, false), (90, false, true), (31, true, false), (30, true, true))

@@ -7,13 +7,13 @@ import ./exposure { Film }
 import ./findings { survey }
 import ./geometry { Pixel }
 import ./inking { ink_period }
-import ./obstacles { is_ever_free, is_on_soil }
+import ./obstacles { is_ever_free, is_off_stones }
 import ./picture { Zoom }
 import ./report
 import ./scene { Scene }
 
 pub fn run(scene: Scene, folder: Path, zoom: Zoom, wants_svg: Bool) {
-  proved require is_on_soil(scene, scene.nest.center())
+  proved require is_off_stones(scene, scene.nest.center())
 
   // No job that's too large is ever begun.
   proved require scene.size.width * scene.size.height <= 25_000_000 and scene.ants <= 1_000_000

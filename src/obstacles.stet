@@ -22,6 +22,6 @@ pub spec fn is_ever_free(scene: Scene, steps: Span, pixel: Pixel) -> Bool {
 }
 
 // Whether the pixel is in the picture and off every stone. It may be under water.
-pub spec fn is_on_soil(scene: Scene, pixel: Pixel) -> Bool {
+pub spec fn is_off_stones(scene: Scene, pixel: Pixel) -> Bool {
   scene.size.contains(pixel) and not scene.stones.any(stone => Shape.of(stone).covers(pixel))
 }

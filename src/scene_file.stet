@@ -1,7 +1,7 @@
 // Reads a scene from its text, which has a line for each thing. README.md gives the format.
 import colors { Color }
 import ./geometry { Coordinate, Disc, Extent, Length }
-import ./obstacles { is_on_soil }
+import ./obstacles { is_off_stones }
 import ./scene {
   Count, CrumbLimit, Patch, Period, Positive, Puddle, Scene, Span, Strength, Tones, max_tones,
 }
@@ -63,7 +63,7 @@ type Draft {
 }
 
 pub fn parse(text: Str) -> Scene {
-  claim if succeeds { is_on_soil(result, result.nest.center()) }
+  claim if succeeds { is_off_stones(result, result.nest.center()) }
   claim if succeeds {
     result.size.pixels() <= max_grid_pixels and result.ants <= max_ants
   }

@@ -1,14 +1,14 @@
 // Which puddles and chains each period's guides have.
 import server/scenarios { run_command }
-import ../guides
 import ../scene_file
+import ../shape_outline { lumpy_outline }
 import ../testing/commands { saved_svg, three_puddles, with_scene }
 import ../testing/polygons { center_of, point_of }
 
 test "a period's guides have just the puddles that stood at any of its steps" with scenarios {
   // No glimpse sees the first of these two, and the other lasts from one period into the next.
   text = "{three_puddles}\npuddle 5 5 1 from 3 to 4\npuddle 45 5 1 from 4 to 6"
-  outlines = scene_file.parse(text).puddles.map(puddle => guides.lumpy_outline(puddle.area))
+  outlines = scene_file.parse(text).puddles.map(puddle => lumpy_outline(puddle.area))
   with_scene(text, () => {
     expect run_command("scene out --svg").exit_code == 0
     standing: List<List<Int>> = [[0], [1, 4, 5], [2, 5]]

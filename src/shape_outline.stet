@@ -1,4 +1,4 @@
-// The shapes that the illustrator draws over.
+// Traces the shape of a stone or a puddle as a polygon, for its guide in trails.svg.
 import math { tau }
 import vectors { Vec2, vec2 }
 import ./geometry { Disc, Vertex, units_per_pixel }
