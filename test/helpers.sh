@@ -21,3 +21,11 @@ run_job() {
 
 # Takes a job's name, and reads the whole report that it should have printed.
 expect_report() { diff - "$1.report" || fail "$1 printed another report"; }
+
+# Takes a file, and some text that it should have.
+expect_text() { grep -qF -- "$2" "$1" || fail "expected '$2' in $1, but got:" "$1"; }
+
+# Each takes a job's name and a patch's, and reads the report. The pieces are from the last period.
+at_patch() { sed -n "s/^  $2: .* \([0-9]*\) at the patch.*/\1/p" "$1.report" | tail -n 1; }
+in_nest() { sed -n "s/^  $2: .* \([0-9]*\) in the nest.*/\1/p" "$1.report" | tail -n 1; }
+periods_linked() { grep -c "^  $2: linked" "$1.report"; }
