@@ -33,9 +33,8 @@
 - A zoom over 100 is refused before the scene is read.
 
 ### The ants and their scent
-- The ants come out of the nest's center over the first 500 steps. Water that's on it from the start
-  keeps the colony in until it dries, even if the rest of the nest is dry.
-- An ant that a puddle rises over holds still until it dries.
+- The nest's center is its hole. Water that's on it from the start keeps the colony in until it
+  dries, even if the rest of the nest is dry.
 - A scout sees leaves from 25 pixels outside their circle, unless a stone or water covers them or
   lies in between. It picks at random among the patches that it sees on a trip, and favors those
   that are further from the nest.
@@ -47,12 +46,11 @@
 - An ant in a dead end follows the obstacle's edge, and leaves it after two laps that brought it no
   closer. So a trail may ring a stone for a while, or a puddle for as long as it covers the nest.
 - Rising water washes away the scent under it. Scent that spreads onto an obstacle is lost.
-- Scent takes about 90 steps to fade by half, so an abandoned route shows faintly in the next
-  period's picture.
+- An abandoned route shows faintly in the next period's picture, while its scent fades.
 
 ### The report
-- A link is judged on the scent that lies on the ground as a period ends, and not on the exposure. A
-  bare patch is linked too if a strong trail reaches it.
+- A link is judged on the scent that lies on the ground, and not on the exposure. A bare patch is
+  linked too if a strong trail reaches it.
 - Every number in a report or a message is in plain digits. "1 ant" and "1 pixel" are singular.
 
 ### The pictures
@@ -68,8 +66,7 @@
   grid's squares. So the outer part of a blocked pixel on a zoomed shore may look dry.
 
 ### The layers
-- Inked pixels that share a side are joined, and two that only touch at a corner aren't. Ground that
-  a trail rings stays clear unless it's a pinhole, and a trail on the border is inked out to the edge.
+- Ground that a trail rings stays clear unless it's a pinhole.
 - The ink's outline passes between two pixels' centers where the scent falls to the tone, but at
   least 0.05 pixels from each. It goes at most halfway to a pixel with no scent, such as a stone's.
 - A pinhole's size includes its pixels that a stone or water keeps clear. Its other pixels are filled

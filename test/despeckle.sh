@@ -10,8 +10,8 @@ run_job plain
 run_job cleaned --svg
 diff -r -x trails.svg plain cleaned
 
-# These counts are what the program gave. They may only change along with those in sample.sh, or with
-# the rules for specks and pinholes.
+# These counts are what the program gave. They may only change along with those in sample.sh, or
+# with the rules for specks and pinholes.
 expect_report cleaned <<REPORT
 $(cat plain.report)
   Inked pixels: 92985 at 1, 49913 at 3, 22427 at 9, 8092 at 27.

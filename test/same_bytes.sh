@@ -1,10 +1,11 @@
 #!/bin/sh
 # Tests that a few scenes keep the very bytes of their reports, pictures and layers.
 #
-# These reports and checksums are what the program gave, and no rule says that they're right. They're
-# here to catch a change that nobody meant, so tidying the code or making it faster must not move
-# them. Replace one only in a commit that means to change how the ants walk, how scent spreads, or
-# how something is worded, painted or inked. Look at the new pictures first, and say so in the commit.
+# These reports and checksums are what the program gave, and no rule says that they're right.
+# They're here to catch a change that nobody meant, so tidying the code or making it faster must not
+# move them. Replace one only in a commit that means to change how the ants walk, how scent spreads,
+# or how something is worded, painted or inked. Look at the new pictures first, and say so in the
+# commit.
 set -eu
 . "$(dirname "$0")/helpers.sh"
 
@@ -16,7 +17,8 @@ expect_checksum() {
   [ "$actual" = "$expected" ] || fail "$*: expected the checksum $expected, but got $actual"
 }
 
-# This has no stones or water, so a change to those, or to how ants get around them, must not move it.
+# This has no stones or water, so a change to those, or to how ants get around them, must not move
+# it.
 cat > open.scene <<SCENE
 size 200 120
 ants 1000
@@ -88,8 +90,8 @@ Period 2, dry (steps 2000 to 2799, #2ec4f0)
 REPORT
 expect_checksum '3513447838 230751' stream/all.ppm stream/period-?.ppm stream/trails.svg
 
-# A file from a Windows editor has more periods than there are colors. It has no ants, so a change to
-# them must not move it.
+# A file from a Windows editor has more periods than there are colors. It has no ants, so a change
+# to them must not move it.
 printf '\357\273\277' > week.scene
 printf '%s\r\n' '// A week.' '' 'size 20 10' 'ants 0' 'nest 5 5 2  // home' 'period d1 1' \
   'period d2 2 gold' 'period d3 3' 'period d4 4' 'period d5 5' 'period d6 6' 'period d7 7' \

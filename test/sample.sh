@@ -19,7 +19,7 @@ diff -r -x trails.svg plain inked
 [ "$(wc -c < inked/trails.svg)" -lt 5000000 ] || fail 'trails.svg has grown to 5 MB'
 
 # These counts are what the program gave. They may only change along with the sample, the way that
-# the ants walk or scent spreads, or the rule for what's inked. So may the lines' numbers above, since
-# a period has one more line if ants are waiting as it ends.
+# the ants walk or scent spreads, or the rule for what's inked. So may the lines' numbers above,
+# since a period has one more line if ants are waiting as it ends.
 counts='  Inked pixels: 93491 at 1, 50233 at 3, 22768 at 9, 8330 at 27.'
 [ "$(sed -n 7p inked.report)" = "$counts" ] || fail 'the first period has other ink' inked.report
