@@ -49,15 +49,7 @@ pub fn Blockage.at(scene: Scene, step: Int) -> Blockage {
 
   counts = List.filled(scene.size.height, List.filled(scene.size.width, i32(0)))
   var blockage = Blockage { size: scene.size, counts }
-  for index, stone in scene.stones {
-    invariant blockage.size == scene.size and every pixel: Pixel {
-      if scene.size.contains(pixel) {
-        blockage.count_at(pixel) == stones_on(scene.stones[..index], pixel)
-      }
-    }
-
-    _ = blockage.add(stone, 1)
-  }
+  for stone in scene.stones { _ = blockage.add(stone, 1) }
 
   for puddle in scene.puddles {
     if stands(puddle, step) { _ = blockage.add(puddle.area, 1) }

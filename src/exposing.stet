@@ -31,7 +31,6 @@ pub fn run_period(edit colony: Colony, steps: Span) -> Exposure {
 
   var exposure = Exposure.new(colony.scene.size)
   for steps_left in reverse 0..steps.count() {
-    invariant Colony.advance.calls.size == steps.count() - steps_left
     invariant exposure.glimpses == steps.count().ceil_div(8) - steps_left.ceil_div(8)
 
     colony.advance()

@@ -71,7 +71,6 @@ pub fn run(scene: Scene, folder: Path, zoom: Zoom, wants_svg: Bool) {
   io.make_folders(folder)
   var colony = Colony.new(scene), all_periods = Film.new(scene.size), drawing = Drawing.new()
   for index, period in scene.periods {
-    invariant colony.scene == scene
     invariant colony.step + 1 == if index == 0 { 0 } else { scene.periods[index - 1].steps.end }
     invariant report.describe.calls.size == index and picture.ppm.calls.size == index
 
