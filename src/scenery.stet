@@ -108,9 +108,12 @@ fn leaf(under: Rgb, spot: Spot, green: Rgb, left: F32, wetness: F32) -> Rgb {
 
 pub fn stone(under: Rgb, spot: Spot, shape: Shape) -> Rgb {
   (offset, depth) = (spot.offset_from(shape.area), shape.depth(spot.point))
+  cover = spot.cover(depth)
+  if cover == 0 { return under }
+
   slope = offset / (offset.length() + depth)
   normal = vec3(slope.x, slope.y, saturate(1 - slope.length_squared()).sqrt())
   grain = 0.65 * noise(spot.point / 9) + 0.35 * noise(spot.point / 1.8)
   color = srgb(0x66625e).mix(srgb(0x948d82), grain) * (0.12 + saturate(normal.dot(toward_sun)))
-  under.mix(color, spot.cover(depth))
+  under.mix(color, cover)
 }
